@@ -27,3 +27,8 @@ fn log_in(_: Anyone<NoLimit>, request: Request) -> Response {
 fn log_out(caller: SignedIn<Text>, request: Request) -> Response {
   members.log_out(request, caller, database)
 }
+
+pub fn name_of(member_id: Str) -> Text {
+  member = database.members().get(member_id) else panic("accounts are never removed")
+  member.name
+}

@@ -1,11 +1,29 @@
 // The stored data, and the rules that every change to it has to pass.
 import server/saved_state { Tx }
 import server/store
+import ./access { Role }
 
 pub type HotelName = Text where 1 <= it.size <= 200
-pub data Hotel { name: HotelName }
+pub data Hotel { name: HotelName, creator: Text }
 
-pub type State { pub hotels: store.Table<Text, Hotel> = store.Table() }
+pub data HotelIndexes { creator: store.Index<Text> }
+
+pub HotelIndexes is store.Indexes<Text, Hotel> {
+  fn add_keys(edit self, _id: Text, hotel: Hotel) { @creator.add(hotel.creator) }
+}
+
+pub data StaffIndexes { member: store.Index<Text> }
+
+pub StaffIndexes is store.Indexes<(Text, Text), Role> {
+  fn add_keys(edit self, key: (Text, Text), _role: Role) { @member.add(key.1) }
+}
+
+pub type State {
+  pub hotels: store.Table<Text, Hotel, store.InMemory, HotelIndexes> = store.Table(),
+  // By hotel and member.
+  pub staff: store.Table<(Text, Text), Role, store.InMemory, StaffIndexes> = store.Table(),
+}
+
 pub State is store.Tables
 
 pub const database = saved_state.Database<State>.new()
@@ -14,7 +32,29 @@ pub State is saved_state.Stored {
   keeps_members = true
 
   fn rules(before: State, after: State, edit tx: Tx) {
-    State { hotels } = after
-    tx.guard_rule("a hotel is kept", hotels.all_old_rows(before.hotels, _ => false))
+    State { hotels, staff } = after
+
+    tx.guard_rule(
+      "a member creates at most 1,000 hotels",
+      hotels.count_by(it => it.creator, tx.user_id) <= 1_000,
+      message: "You have created too many hotels.",
+    )
+
+    by_regional_manager = staff.all_changes(before.staff, ((hotel, _), _, _) => {
+      before.staff.get((hotel, tx.user_id)) is some(:regional_manager)
+        or not before.hotels.has(hotel)
+    })
+
+    tx.guard_rule("only a regional manager changes a hotel's staff", by_regional_manager)
+
+    is_managed = staff.all_changes(before.staff, ((hotel, _), _, _) => {
+      staff.all().under(hotel).values().has(:regional_manager)
+    })
+
+    tx.guard_rule(
+      "a hotel has a regional manager",
+      is_managed,
+      message: "A hotel needs a regional manager.",
+    )
   }
 }

@@ -1,0 +1,37 @@
+// Who may do what at a hotel.
+import error
+import json { Json }
+import server/http { SignedIn }
+import ./state { State }
+
+pub type Role = regional_manager | revenue_manager | sales
+pub Role is Json
+
+pub type Action = see_prices | see_workings | paint | settle | set_floors | define_rates | set_staff
+
+// `see_workings` covers all that lies behind a price: the grid, the floors and the collisions.
+table may(role: Role, action: Action) -> Bool {
+  :regional_manager | _                                      => true
+  :revenue_manager  | :see_prices or :see_workings or :paint => true
+  :sales            | :see_prices                            => true
+  _                 | _                                      => false
+}
+
+// Shows that a member was admitted to a hotel, for the length of one read or change.
+pub check Pass { pub hotel: Text, pub member: Text }
+
+// A hotel where the caller doesn't work gets 404, as if it didn't exist.
+pub fn admit(state: State, caller: SignedIn<Text>, hotel: Str, action: Action) -> Pass {
+  claim if succeeds { result.hotel == hotel and result.member == caller.id }
+  claim if succeeds { state.staff.row((hotel, caller.id)) is not none }
+  claim if succeeds and action is :settle | :set_floors | :define_rates | :set_staff {
+    state.staff.row((hotel, caller.id)) is some(:regional_manager)
+  }
+
+  role = error.found(state.staff.get((hotel, caller.id)))
+  if not may(role, action) {
+    fail error.forbidden("Your role can't do that.", code: "not_allowed")
+  }
+
+  Pass { hotel, member: caller.id }
+}
