@@ -36,3 +36,21 @@ pub fn staffed_hotel(name: Str = "seaview") -> TestHotel {
   sales = hire(regional, path, "{name}-sales", "sales").0
   TestHotel { path, regional, ann, bo, sales }
 }
+
+// A hotel at version 5, with three rooms, two plans and no prices.
+pub fn furnished_hotel(name: Str = "seaview") -> TestHotel {
+  hotel = staffed_hotel(name)
+  definitions = [
+    ("rooms/double", `{}`),
+    ("rooms/twin", `{}`),
+    ("rooms/suite", `{"base":"double","supplement":45.50}`),
+    ("plans/flex", `{}`),
+    ("plans/saver", `{"discount_percent":12.5,"round_to":5,"rounding":"down"}`),
+  ]
+
+  for (path, body) in definitions {
+    expect hotel.regional.put("{hotel.path}/{path}", body).status() == 200
+  }
+
+  hotel
+}

@@ -2,6 +2,7 @@
 import server/saved_state { Tx }
 import server/store
 import ./access { Role }
+import ./ledger { Ledger }
 
 pub type HotelName = Text where 1 <= it.size <= 200
 pub data Hotel { name: HotelName, creator: Text }
@@ -22,6 +23,7 @@ pub type State {
   pub hotels: store.Table<Text, Hotel, store.InMemory, HotelIndexes> = store.Table(),
   // By hotel and member.
   pub staff: store.Table<(Text, Text), Role, store.InMemory, StaffIndexes> = store.Table(),
+  pub ledger: Ledger = Ledger(),
 }
 
 pub State is store.Tables
@@ -32,7 +34,9 @@ pub State is saved_state.Stored {
   keeps_members = true
 
   fn rules(before: State, after: State, edit tx: Tx) {
-    State { hotels, staff } = after
+    State { hotels, staff, ledger: _ } = after
+    member = copy tx.user_id
+    after.ledger.guard_change(before.ledger, edit tx, hotel => before.staff.get((hotel, member)))
 
     tx.guard_rule(
       "a member creates at most 1,000 hotels",

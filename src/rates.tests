@@ -1,0 +1,41 @@
+import server/scenarios
+import ./scenes { furnished_hotel, with_server }
+
+test "a regional manager defines rooms and plans" with scenarios {
+  with_server(() => {
+    hotel = furnished_hotel()
+    rates = hotel.ann.get("{hotel.path}/rates")
+    expect rates.int_at("version") == 5
+    expect rates.json_at("rooms.suite") == `{"base":"double","supplement":45.50}`
+    expect hotel.ann.put("{hotel.path}/plans/mine", `{}`).status() == 403
+    expect hotel.sales.get("{hotel.path}/rates").status() == 403
+    expect not hotel.regional.delete("{hotel.path}/plans/saver").contains("saver")
+    expect hotel.regional.delete("{hotel.path}/plans/saver").status() == 404
+  })
+}
+
+test "a room derives only from a painted one, so there's never a cycle" with scenarios {
+  with_server(() => {
+    hotel = furnished_hotel()
+    (rita, rooms) = (hotel.regional, "{hotel.path}/rooms")
+    expect rita.put("{rooms}/loft", `{"base":"loft"}`).text_at("error") == "unknown_room"
+    expect rita.put("{rooms}/loft", `{"base":"suite"}`).text_at("error") == "derived_room"
+    expect rita.put("{rooms}/double", `{"base":"twin"}`).text_at("error") == "room_kind"
+    expect rita.put("{rooms}/suite", `{}`).text_at("error") == "room_kind"
+    expect rita.put("{rooms}/loft", `{"supplement":5}`).status() == 400
+  })
+}
+
+test "a plan's numbers are checked" with scenarios {
+  with_server(() => {
+    hotel = furnished_hotel()
+    for plan in [
+      `{"discount_percent":100}`,
+      `{"discount_percent":-1}`,
+      `{"round_to":0}`,
+      `{"round_to":1.005}`,
+    ] {
+      expect hotel.regional.put("{hotel.path}/plans/bad", plan).status() == 400
+    }
+  })
+}
