@@ -1,0 +1,113 @@
+// One night of a hotel's grid, and how an edit that was made against an older grid merges into it.
+import json { Json }
+import ./catalog { Code }
+import ./money { Amount, Money, Percent }
+
+// An amount, and the version that wrote it. So a cell that was written again differs from its old
+// self, even if its amount is the same.
+pub data Cell { amount: Amount, version: Int }
+
+// A painted room has no cell until it's first painted.
+pub data Night { cells: Map<Text, Cell> = Map() }
+
+pub type Difference = Money where -1_000_000_000 <= it <= 1_000_000_000
+pub type Raise = Percent where -100 < it <= 10_000
+pub type Change = set(Amount) | add(Difference) | percent(Raise)
+pub Change is Json
+
+pub data OutOfRange {}
+
+// Returns none if the change is relative and there's no amount to start from.
+fn Change.applied_to(self, start: Amount?) -> Money? {
+  claim match self {
+    :set(amount) => result is some(new) and new == amount
+    :add(difference) => if start is some(amount) {
+      result is some(new) and new.units == amount.units + difference.units
+    } else {
+      result is none
+    }
+    :percent(raise) => if start is some(amount) {
+      result is some(new)
+        and money.is_nearest_cent(new.units, amount.units * (10_000 + raise.units))
+    } else {
+      result is none
+    }
+  }
+
+  match self {
+    :set(amount) => amount
+    :add(difference) => (try start) + difference
+    :percent(raise) => money.plus_percent(try start, raise)
+  }
+}
+
+// What an edit does in one cell. The amount is the one that its author meant the cell to have.
+pub type Outcome = applied(Amount) | held(Amount) | unpriced
+
+// `seen` is the cell in the grid that the edit was made against.
+fn decide(change: Change, seen: Cell?, current: Cell?) -> Outcome {
+  meant = change.applied_to(seen?.amount) else return :unpriced
+  amount = Amount.of(meant) else fail OutOfRange {}
+  if current == seen { :applied(amount) } else { :held(amount) }
+}
+
+// Makes a change in those of `rooms` that nobody has touched since this night was `seen`. Returns
+// each room's outcome, in order.
+pub fn Night.merge(
+  edit self,
+  seen: Night,
+  rooms: [Code],
+  change: Change,
+  version: Int,
+) -> List<Outcome> {
+  // Nothing is overwritten that the author didn't see, or didn't name.
+  claim every room: Text {
+    if @cells.get(room) != (old @cells).get(room) {
+      (old @cells).get(room) == seen.cells.get(room) and any named in rooms { named == room }
+    }
+  }
+
+  // A room is held back only if both edits touched it, and otherwise gets what its author meant.
+  claim if succeeds {
+    result.size == rooms.size and every i in 0..rooms.size {
+      is_right(result[i], change, seen.cells.get(rooms[i]), (old @cells).get(rooms[i]))
+        and is_written(result[i], @cells.get(rooms[i]), version)
+    }
+  }
+
+  // It's refused only for an amount that's out of range.
+  claim if fails {
+    any room in rooms {
+      change.applied_to(seen.cells.get(room)?.amount) is some(meant)
+        and not (0.01 <= meant <= 1_000_000_000)
+    }
+  }
+
+  var outcomes = List<Outcome>()
+  for at, room in rooms {
+    invariant outcomes.size == at and every i in 0..at {
+      is_right(outcomes[i], change, seen.cells.get(rooms[i]), @cells.get(rooms[i]))
+    }
+
+    outcomes.push(decide(change, seen.cells.get(room), @cells.get(room)))
+  }
+
+  for at, room in rooms {
+    if outcomes[at] is :applied(amount) { @cells[room] = Cell { amount, version } }
+  }
+
+  outcomes
+}
+
+spec fn is_right(outcome: Outcome, change: Change, seen: Cell?, current: Cell?) -> Bool {
+  meant = change.applied_to(seen?.amount) else return outcome is :unpriced
+  match outcome {
+    :applied(amount) => amount == meant and current == seen
+    :held(amount) => amount == meant and current != seen
+    :unpriced => false
+  }
+}
+
+spec fn is_written(outcome: Outcome, cell: Cell?, version: Int) -> Bool {
+  if outcome is :applied(amount) { cell == some(Cell { amount, version }) } else { true }
+}
