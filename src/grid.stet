@@ -6,6 +6,7 @@ import ./money { Amount, Money, Percent }
 // An amount, and the version that wrote it. So a cell that was written again differs from its old
 // self, even if its amount is the same.
 pub data Cell { amount: Amount, version: Int }
+pub Cell is Json
 
 // A painted room has no cell until it's first painted.
 pub data Night { cells: Map<Text, Cell> = Map() }

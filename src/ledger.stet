@@ -5,15 +5,34 @@
 //
 // The tables are private, and each key is built from a Pass, so a route can only reach a hotel to
 // which its caller was admitted.
+import error
+import json { Json }
+import time { Date }
 import server/saved_state { Tx }
 import server/store { OnDisk, Table }
 import ./access { Pass, Role }
-import ./catalog { Catalog }
+import ./catalog { Catalog, Code }
+import ./grid { Change, Night }
+import ./selection { Selection }
 
 // A new hotel is at version 0.
 pub type Version = Int where it >= 0
 
-pub type Cause = catalog
+// `base_version` is the version of the grid that its author was looking at.
+pub data Instruction { base_version: Version, cells: Selection, change: Change }
+pub Instruction is Json
+
+// What became of each cell that an edit selected, at the time.
+pub data Receipt {
+  version: Version,
+  applied: List<Selection>,
+  held: List<Selection>,
+  unpriced: List<Selection>,
+}
+
+pub Receipt is Json
+
+pub type Cause = catalog | paint(Code, Instruction)
 pub data Event { author: Text, at: Moment, cause: Cause }
 
 // Each key begins with the hotel.
@@ -21,6 +40,8 @@ pub type Ledger {
   versions: Table<Text, Version> = Table(),
   events: Table<(Text, Int), Event, OnDisk> = Table(),
   catalogs: Table<(Text, Int), Catalog, OnDisk> = Table(),
+  nights: Table<(Text, Date, Int), Night, OnDisk> = Table(),
+  receipts: Table<(Text, Text), Receipt, OnDisk> = Table(),
 }
 
 pub Ledger is store.Tables
@@ -31,12 +52,28 @@ pub fn Ledger.version(self, pass: Pass) -> Version { @version_of(pass.hotel) }
 
 fn Ledger.version_of(self, hotel: Str) -> Version { @versions.get(hotel) else 0 }
 
+pub fn Ledger.check_version(self, pass: Pass, version: Version) {
+  if version > @version(pass) {
+    fail error.new(422, "The hotel hasn't reached that version.", code: "unknown_version")
+  }
+}
+
+pub fn Ledger.version_or_latest(self, pass: Pass, wanted: Version?) -> Version {
+  version = wanted else return @version(pass)
+  @check_version(pass, version)
+  version
+}
+
 // Starts the hotel's next version. The rows that this change saves go under it.
 pub fn Ledger.advance(edit self, pass: Pass, at: Moment, take cause: Cause) -> Version {
   version = @version(pass) + 1
   @versions.put(pass.hotel, version)
   @events.insert((pass.hotel, version), Event { author: pass.member, at, cause })
   version
+}
+
+pub fn Ledger.event(self, pass: Pass, version: Int) -> Event {
+  @events.get((pass.hotel, version)) else panic("each version has an event")
 }
 
 pub fn Ledger.catalog(self, pass: Pass, version: Version) -> Catalog {
@@ -48,13 +85,37 @@ pub fn Ledger.save_catalog(edit self, pass: Pass, take catalog: Catalog) {
   @catalogs.insert((pass.hotel, @version(pass)), catalog)
 }
 
+pub fn Ledger.night(self, pass: Pass, date: Date, version: Version) -> Night {
+  @night_of(pass.hotel, date, version)
+}
+
+fn Ledger.night_of(self, hotel: Str, date: Date, version: Int) -> Night {
+  rows = @nights.all().under((hotel, date)).through((hotel, date, version))
+  rows.reversed().limit(1).values().first() else Night {}
+}
+
+pub fn Ledger.save_night(edit self, pass: Pass, date: Date, take night: Night) {
+  @nights.insert((pass.hotel, date, @version(pass)), night)
+}
+
+pub fn Ledger.receipt(self, pass: Pass, id: Code) -> Receipt? { @receipts.get((pass.hotel, id)) }
+
+pub fn Ledger.save_receipt(edit self, pass: Pass, id: Code, take receipt: Receipt) {
+  @receipts.insert((pass.hotel, id), receipt)
+}
+
 // The ledger's part of `State.rules`. `role_at` gives the role at a hotel of whoever made the
 // change.
 pub fn Ledger.guard_change(self, before: Ledger, edit tx: Tx, role_at: fn(Str) -> Role?) {
   // A new table won't compile until it's listed here.
-  Ledger { versions: _, events, catalogs } = self
+  Ledger { versions: _, events, catalogs, nights, receipts } = self
 
   keeps_history = events.all_old_rows(before.events, _ => false)
+    and receipts.all_old_rows(before.receipts, _ => false)
+    and nights.all_changes(
+      before.nights,
+      ((hotel, _, version), _, _) => @is_new(before, hotel, version),
+    )
     and catalogs.all_changes(
       before.catalogs,
       ((hotel, version), _, _) => @is_new(before, hotel, version),
@@ -66,6 +127,24 @@ pub fn Ledger.guard_change(self, before: Ledger, edit tx: Tx, role_at: fn(Str) -
     ((hotel, _), _, _) => role_at(hotel) is some(:regional_manager),
   )
   tx.guard_rule("only a regional manager defines rooms and plans", may_define)
+
+  is_seen = nights.all_changes(before.nights, ((hotel, date, version), _, saved) => {
+    night = saved else return false
+    event = @events.get((hotel, version)) else return false
+    before.night_of(hotel, date, version).cells.all((room, cell) => {
+      cell.version <= event.cause.seen_version() or night.cells.get(room) == some(cell)
+    })
+  })
+
+  tx.guard_rule("nobody overwrites a cell that they haven't seen", is_seen)
+}
+
+// The newest version whose cells this cause may overwrite.
+fn Cause.seen_version(self) -> Version {
+  match self {
+    :catalog => 0
+    :paint(_, instruction) => instruction.base_version
+  }
 }
 
 fn Ledger.is_new(self, before: Ledger, hotel: Str, version: Int) -> Bool {

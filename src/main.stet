@@ -12,12 +12,14 @@ import server/saved_state_disk
 import ./accounts
 import ./hotels
 import ./rates
+import ./edits
 import ./state { database }
 
 fn add_routes(edit router: http.Router<Text>) {
   accounts.add_routes(edit router)
   hotels.add_routes(edit router)
   rates.add_routes(edit router)
+  edits.add_routes(edit router)
   router.health("/healthz", () => true)
 }
 

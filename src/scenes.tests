@@ -1,5 +1,5 @@
 // Helpers for the tests that run the real server on a simulated network, disk and clock.
-import server/scenarios { TestClient, anonymous, as_user }
+import server/scenarios { Reply, TestClient, anonymous, as_user }
 import ./main
 
 pub fn with_server(scene: fn()) { scenarios.run(main.main, scene) }
@@ -53,4 +53,42 @@ pub fn furnished_hotel(name: Str = "seaview") -> TestHotel {
   }
 
   hotel
+}
+
+// The "cells" of a request, for some days of June 2027, whose first Saturday is the 5th.
+pub fn june(rooms: [Str], first: Int, last: Int, weekdays: [Str] = []) -> Text {
+  days = if weekdays.is_empty() { "" } else { ",'weekdays':['{weekdays.join("','")}']" }
+  object(
+    "'rooms':['{rooms.join("','")}'],'from':'{in_june(first)}','through':'{in_june(last)}'{days}"
+  )
+}
+
+pub fn in_june(day: Int) -> Text { "2027-06-{day.zero_pad(2)}" }
+
+pub fn TestHotel.paint(
+  self,
+  author: TestClient,
+  id: Str,
+  base: Int,
+  cells: Str,
+  change: Str,
+) -> Reply {
+  author.put(
+    "{@path}/edits/{id}",
+    object("'base_version':{base},'cells':{cells},'change':{change}"),
+  )
+}
+
+// A hotel at version 6, where the double and the twin are 100.00 throughout June.
+pub fn priced_hotel(name: Str = "seaview") -> TestHotel {
+  hotel = furnished_hotel(name)
+  opening = hotel.paint(hotel.ann, "opening", 5, june(["double", "twin"], 1, 30), `{"set":100}`)
+  expect opening.status() == 201
+  hotel
+}
+
+// The amount that's painted in a room on a day of June.
+pub fn TestHotel.amount(self, room: Str, day: Int) -> Text {
+  shown = @ann.get("{@path}/grid?from={in_june(day)}&through={in_june(day)}")
+  shown.json_at("nights.0.cells.{room}.amount")
 }

@@ -1,4 +1,5 @@
 // Blocks of the grid, as managers name them: some rooms, over a range of nights.
+import error
 import json { Json }
 import time { Date }
 import ./catalog { Code }
@@ -18,7 +19,16 @@ pub data Selection { rooms: Rooms, from: Date, through: Date, weekdays: Weekdays
 
 pub Selection is Json
 
-pub fn is_span(first: Date, last: Date) -> Bool { 0 <= time.days_between(first, last) < max_nights }
+fn is_span(first: Date, last: Date) -> Bool { 0 <= time.days_between(first, last) < max_nights }
+
+// The nights that a read asks for.
+pub fn span(first: Date, last: Date) -> List<Date> {
+  if not is_span(first, last) {
+    fail error.bad_request("The dates must run forward, for at most 1,100 nights.")
+  }
+
+  first.through(last)
+}
 
 // One room on one night.
 pub data Spot { room: Text, night: Date }

@@ -1,0 +1,102 @@
+// The routes through which managers read the grid and paint it.
+import error
+import json { Json }
+import time { Date }
+import server/http { Request, Response, SignedIn }
+import server/rules
+import server/verbs { Verbs }
+import ./access { Pass }
+import ./catalog { Code }
+import ./grid { Cell }
+import ./ledger { Instruction, Ledger, Receipt, Version }
+import ./selection { Spot }
+import ./state { database }
+
+pub fn add_routes(edit router: http.Router<Text>) {
+  router.read("GET /hotels/:hotel/grid", show_grid)
+  router.write("PUT /hotels/:hotel/edits/:id", put_edit)
+}
+
+data Wanted is http.Query { from: Date, through: Date, version: Version? = none }
+data NightView is Json { night: Date, cells: Map<Text, Cell> }
+data GridView is Json { version: Int, nights: List<NightView> }
+
+fn show_grid(caller: SignedIn<Text>, request: Request, hotel: Str, wanted: Wanted) -> GridView {
+  database.read(request, state => {
+    pass = access.admit(state, caller, hotel, :see_workings)
+    version = state.ledger.version_or_latest(pass, wanted.version)
+    nights = selection.span(wanted.from, wanted.through).map(date => {
+      night = state.ledger.night(pass, date, version)
+      NightView { night: date, cells: night.cells }
+    })
+
+    GridView { version, nights }
+  })
+}
+
+// The client names the edit, and its receipt is kept for good. That takes the place of an
+// idempotency key, which is optional and expires.
+fn put_edit(
+  caller: SignedIn<Text>,
+  request: Request,
+  hotel: Str,
+  id: Code,
+  instruction: Instruction,
+) -> Response {
+  database.write(request, rules.caller(caller).ignore_idempotency_key(), (state, tx) => {
+    pass = access.admit(state, caller, hotel, :paint)
+    receipt = state.ledger.receipt(pass, id)
+      else return http.json_of(201, paint(edit state.ledger, pass, tx.now, id, instruction))
+
+    first = state.ledger.event(pass, receipt.version)
+    if first.author != pass.member or first.cause != :paint(id, instruction) {
+      fail error.conflict("A different edit has that id.", code: "id_reused")
+    }
+
+    http.json_of(200, receipt)
+  })
+}
+
+fn paint(
+  edit book: Ledger,
+  pass: Pass,
+  now: Moment,
+  id: Code,
+  instruction: Instruction,
+) -> Receipt {
+  Instruction { base_version, cells, change } = instruction
+  book.check_version(pass, base_version)
+  version = book.advance(pass, now, :paint(id, instruction))
+  defined = book.catalog(pass, version)
+  for room in cells.rooms { defined.check_painted(room) }
+
+  var applied = List<Spot>(), held = List<Spot>(), unpriced = List<Spot>()
+  for date in cells.nights() {
+    seen = book.night(pass, date, base_version)
+    var night = book.night(pass, date, version)
+    outcomes = night.merge(seen, cells.rooms, change, version) catch _ {
+      fail error.new(422, "An amount would be outside 0.01 to 1,000,000,000.", code: "out_of_range")
+    }
+
+    for i, outcome in outcomes {
+      spot = Spot { room: cells.rooms[i], night: date }
+      match outcome {
+        :applied(_) => applied.push(spot)
+        :held(_) => held.push(spot)
+        :unpriced => unpriced.push(spot)
+      }
+    }
+
+    if outcomes.any(outcome => outcome is :applied(_)) { book.save_night(pass, date, night) }
+  }
+
+  receipt = Receipt {
+    version,
+    applied: cells.ranges_of(applied),
+    held: cells.ranges_of(held),
+    unpriced: cells.ranges_of(unpriced),
+  }
+
+  book.save_receipt(pass, id, receipt)
+  receipt
+}

@@ -1,0 +1,110 @@
+import tasks
+import server/scenarios { Reply, day, kill, start, wait }
+import ./scenes { TestHotel, furnished_hotel, june, priced_hotel, with_server }
+
+fn raise(hotel: TestHotel) -> Reply {
+  hotel.paint(
+    hotel.bo,
+    "raise",
+    6,
+    june(["double", "twin"], 1, 30, ["fri", "sat"]),
+    `{"percent":10}`,
+  )
+}
+
+test "a collision holds back only the nights and rooms that both edits touched" with scenarios {
+  with_server(() => {
+    hotel = priced_hotel()
+    _ = hotel.paint(hotel.ann, "festival", 6, june(["double"], 12, 18), `{"set":300}`)
+    expect raise(hotel).json_at("held") == "[{june(["double"], 12, 18, ["fri", "sat"])}]"
+    expect [10, 11, 12, 18, 19].map(night => hotel.amount("double", night))
+      == ["100.00", "110.00", "300.00", "300.00", "110.00"]
+    expect hotel.amount("twin", 12) == "110.00"
+
+    earlier = hotel.ann.get("{hotel.path}/grid?from=2027-06-12&through=2027-06-12&version=6")
+    expect earlier.json_at("nights.0.cells.double") == `{"amount":100.00,"version":6}`
+  })
+}
+
+test "a retry gets the first receipt, even days later and after a crash" with scenarios {
+  with_server(() => {
+    hotel = priced_hotel()
+    first = raise(hotel)
+    wait(day * 2)
+    kill()
+    start([])
+    retry = raise(hotel)
+    expect first.status() == 201 and retry.status() == 200 and retry.body == first.body
+    expect hotel.amount("double", 5) == "110.00"
+  })
+}
+
+test "whatever fails, a percentage that's sent several times applies once" with scenarios {
+  set_time_limit(120s)
+  with_server(() => {
+    hotel = priced_hotel()
+    replies = simulate(() => tasks.map_index(2, _ => raise(hotel)))
+    if replies.any(reply => reply.end is :status(200 | 201)) {
+      expect hotel.amount("double", 5) == "110.00"
+    }
+
+    retry = raise(hotel)
+    expect retry.int_at("version") == 7 and retry.int_at("held.size") == 0
+    expect hotel.amount("double", 5) == "110.00" and hotel.amount("twin", 26) == "110.00"
+  })
+}
+
+test "when two managers paint at once, just one gets the night that they share" with scenarios {
+  with_server(() => {
+    hotel = priced_hotel()
+    replies = simulate(only: [], () => tasks.map_index(2, i => {
+      author = if i == 0 { hotel.ann } else { hotel.bo }
+      hotel.paint(author, "edit{i}", 6, june(["twin"], 1 + i, 2 + i), scenes.object("'set':20{i}"))
+    }))
+
+    winner = if replies[0].int_at("version") == 7 { 0 } else { 1 }
+    expect replies[winner].json_at("held") == "[]"
+    expect replies[1 - winner].json_at("held") == "[{june(["twin"], 2, 2)}]"
+    expect [1, 2, 3].map(night => hotel.amount("twin", night))
+      == ["200.00", "20{winner}.00", "201.00"]
+  })
+}
+
+test "an id can't be used for another instruction, or by another manager" with scenarios {
+  with_server(() => {
+    hotel = priced_hotel()
+    cells = june(["double", "twin"], 1, 30)
+    expect hotel.paint(hotel.ann, "opening", 5, cells, `{"set":90}`).text_at("error") == "id_reused"
+    expect hotel.paint(hotel.bo, "opening", 5, cells, `{"set":100}`).text_at("error") == "id_reused"
+  })
+}
+
+test "a relative change reports the cells that had no price" with scenarios {
+  with_server(() => {
+    hotel = furnished_hotel()
+    _ = hotel.paint(hotel.ann, "first", 5, june(["twin"], 1, 2), `{"set":100}`)
+    receipt = hotel.paint(hotel.ann, "more", 6, june(["twin"], 1, 9), `{"add":7.5}`)
+    expect receipt.json_at("applied") == "[{june(["twin"], 1, 2)}]"
+    expect receipt.json_at("unpriced") == "[{june(["twin"], 3, 9)}]"
+    expect hotel.amount("twin", 2) == "107.50"
+  })
+}
+
+test "an edit that's refused changes nothing" with scenarios {
+  with_server(() => {
+    hotel = priced_hotel()
+    (ann, twin) = (hotel.ann, june(["twin"], 1, 9))
+    _ = hotel.paint(ann, "cheap", 6, june(["twin"], 9, 9), `{"set":20}`)
+    expect hotel.paint(ann, "x", 7, twin, `{"add":-20}`).text_at("error") == "out_of_range"
+    expect hotel.paint(ann, "x", 8, twin, `{"set":1}`).text_at("error") == "unknown_version"
+    expect hotel.paint(ann, "x", 7, june(["suite"], 1, 1), `{"set":1}`).text_at("error")
+      == "derived_room"
+    expect hotel.paint(ann, "x", 7, june(["loft"], 1, 1), `{"set":1}`).text_at("error")
+      == "unknown_room"
+    expect hotel.paint(ann, "x", 7, twin, `{"percent":-100}`).status() == 400
+    expect hotel.paint(hotel.sales, "x", 7, twin, `{"set":1}`).status() == 403
+    expect ann.get("{hotel.path}/grid?from=2027-06-02&through=2027-06-01").status() == 400
+    expect ann.get("{hotel.path}/rates").int_at("version") == 7
+    expect hotel.amount("twin", 1) == "100.00"
+  })
+}
