@@ -8,7 +8,7 @@ import server/verbs { Verbs }
 import ./access { Pass }
 import ./catalog { Code }
 import ./grid { Cell }
-import ./ledger { Instruction, Ledger, Receipt, Version }
+import ./ledger { Collision, Instruction, Ledger, Receipt, Version }
 import ./selection { Spot }
 import ./state { database }
 
@@ -98,5 +98,6 @@ fn paint(
   }
 
   book.save_receipt(pass, id, receipt)
+  book.save_collision(pass, Collision { id, version, instruction, held: receipt.held })
   receipt
 }

@@ -19,7 +19,7 @@ pub Change is Json
 pub data OutOfRange {}
 
 // Returns none if the change is relative and there's no amount to start from.
-fn Change.applied_to(self, start: Amount?) -> Money? {
+pub fn Change.applied_to(self, start: Amount?) -> Money? {
   claim match self {
     :set(amount) => result is some(new) and new == amount
     :add(difference) => if start is some(amount) {

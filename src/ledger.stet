@@ -13,7 +13,8 @@ import server/store { OnDisk, Table }
 import ./access { Pass, Role }
 import ./catalog { Catalog, Code }
 import ./grid { Change, Night }
-import ./selection { Selection }
+import ./money { Amount }
+import ./selection { Selection, Spot }
 
 // A new hotel is at version 0.
 pub type Version = Int where it >= 0
@@ -32,7 +33,25 @@ pub data Receipt {
 
 pub Receipt is Json
 
-pub type Cause = catalog | paint(Code, Instruction)
+// The part of an edit that's still held back.
+pub data Collision { id: Code, version: Version, instruction: Instruction, held: List<Selection> }
+
+pub fn Collision.spots(self) -> List<Spot> { @held.flat_map(range => range.spots()) }
+
+// Keeps the grid's amount, accepts the held edit's, or sets a third.
+pub type Decision = keep | accept | set(Amount)
+
+// With no `cells`, it covers the whole collision.
+pub data Settlement { base_version: Version, cells: Selection? = none, decision: Decision }
+pub Settlement is Json
+
+pub fn Settlement.covers(self, spot: Spot) -> Bool {
+  cells = @cells else return true
+  cells.has(spot)
+}
+
+// Each Code is an edit's id.
+pub type Cause = catalog | paint(Code, Instruction) | settlement(Code, Settlement)
 pub data Event { author: Text, at: Moment, cause: Cause }
 
 // Each key begins with the hotel.
@@ -42,6 +61,8 @@ pub type Ledger {
   catalogs: Table<(Text, Int), Catalog, OnDisk> = Table(),
   nights: Table<(Text, Date, Int), Night, OnDisk> = Table(),
   receipts: Table<(Text, Text), Receipt, OnDisk> = Table(),
+  // By their edits' versions. Unlike the history above, these shrink and go as they're settled.
+  collisions: Table<(Text, Int), Collision, OnDisk> = Table(),
 }
 
 pub Ledger is store.Tables
@@ -104,11 +125,26 @@ pub fn Ledger.save_receipt(edit self, pass: Pass, id: Code, take receipt: Receip
   @receipts.insert((pass.hotel, id), receipt)
 }
 
+pub fn Ledger.collision(self, pass: Pass, id: Code) -> Collision? {
+  receipt = try @receipt(pass, id)
+  @collisions.get((pass.hotel, receipt.version))
+}
+
+// The open collisions, oldest first.
+pub fn Ledger.collision_page(self, pass: Pass, cursor: Str) -> store.Page<Collision> {
+  @collisions.all().under(pass.hotel).page(cursor, 20, (_, collision) => collision)
+}
+
+pub fn Ledger.save_collision(edit self, pass: Pass, take collision: Collision) {
+  key: (Text, Int) = (pass.hotel, collision.version)
+  if collision.held.is_empty() { @collisions.remove(key) } else { @collisions.put(key, collision) }
+}
+
 // The ledger's part of `State.rules`. `role_at` gives the role at a hotel of whoever made the
 // change.
 pub fn Ledger.guard_change(self, before: Ledger, edit tx: Tx, role_at: fn(Str) -> Role?) {
   // A new table won't compile until it's listed here.
-  Ledger { versions: _, events, catalogs, nights, receipts } = self
+  Ledger { versions: _, events, catalogs, nights, receipts, collisions } = self
 
   keeps_history = events.all_old_rows(before.events, _ => false)
     and receipts.all_old_rows(before.receipts, _ => false)
@@ -128,6 +164,12 @@ pub fn Ledger.guard_change(self, before: Ledger, edit tx: Tx, role_at: fn(Str) -
   )
   tx.guard_rule("only a regional manager defines rooms and plans", may_define)
 
+  may_settle = collisions.all_changes(before.collisions, ((hotel, _), earlier, _) => {
+    earlier is none or role_at(hotel) is some(:regional_manager)
+  })
+
+  tx.guard_rule("only a regional manager settles a collision", may_settle)
+
   is_seen = nights.all_changes(before.nights, ((hotel, date, version), _, saved) => {
     night = saved else return false
     event = @events.get((hotel, version)) else return false
@@ -144,6 +186,7 @@ fn Cause.seen_version(self) -> Version {
   match self {
     :catalog => 0
     :paint(_, instruction) => instruction.base_version
+    :settlement(_, settlement) => settlement.base_version
   }
 }
 

@@ -13,6 +13,7 @@ import ./accounts
 import ./hotels
 import ./rates
 import ./edits
+import ./collisions
 import ./state { database }
 
 fn add_routes(edit router: http.Router<Text>) {
@@ -20,6 +21,7 @@ fn add_routes(edit router: http.Router<Text>) {
   hotels.add_routes(edit router)
   rates.add_routes(edit router)
   edits.add_routes(edit router)
+  collisions.add_routes(edit router)
   router.health("/healthz", () => true)
 }
 

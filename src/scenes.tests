@@ -92,3 +92,19 @@ pub fn TestHotel.amount(self, room: Str, day: Int) -> Text {
   shown = @ann.get("{@path}/grid?from={in_june(day)}&through={in_june(day)}")
   shown.json_at("nights.0.cells.{room}.amount")
 }
+
+// With no `cells`, this settles all that the edit still has held.
+pub fn TestHotel.settle(self, id: Str, base: Int, decision: Str, cells: Str = "null") -> Reply {
+  body = object("'base_version':{base},'cells':{cells},'decision':{decision}")
+  @regional.post("{@path}/collisions/{id}/settle", body)
+}
+
+// A hotel at version 8, where Ann has set the double to 300.00 from June 12 through 18, and so Bo's
+// "raise" of ten percent is held there.
+pub fn disputed_hotel(name: Str = "seaview") -> TestHotel {
+  hotel = priced_hotel(name)
+  _ = hotel.paint(hotel.ann, "festival", 6, june(["double"], 12, 18), `{"set":300}`)
+  raise = hotel.paint(hotel.bo, "raise", 6, june(["double", "twin"], 1, 30), `{"percent":10}`)
+  expect raise.int_at("version") == 8
+  hotel
+}

@@ -37,6 +37,10 @@ pub fn Selection.nights(self) -> List<Date> {
   @from.through(@through).filter(night => @has_night(night))
 }
 
+pub fn Selection.spots(self) -> List<Spot> {
+  @nights().flat_map(night => @rooms.map(room => Spot { room, night }))
+}
+
 pub fn Selection.has(self, spot: Spot) -> Bool {
   @has_night(spot.night) and @rooms.any(room => room == spot.room)
 }

@@ -1,0 +1,138 @@
+// The routes that show and settle the cells that edits had held back.
+import error
+import json { Json }
+import time { Date }
+import server/http { Request, Response, SignedIn }
+import server/verbs { Verbs }
+import ./access { Pass }
+import ./catalog { Code }
+import ./grid { Cell, Change, Night }
+import ./ledger { Collision, Instruction, Ledger, Settlement }
+import ./money { Amount }
+import ./selection { Selection, Spot }
+import ./state { database }
+
+pub fn add_routes(edit router: http.Router<Text>) {
+  router.read("GET /hotels/:hotel/collisions", list)
+  router.read("GET /hotels/:hotel/collisions/:id", show)
+  router.write("POST /hotels/:hotel/collisions/:id/settle", post_settlement)
+}
+
+data Wanted is http.Query { cursor: Text = "" }
+
+data CollisionView is Json {
+  id: Text,
+  author: Text,
+  at: Moment,
+  instruction: Instruction,
+  held: List<Selection>,
+}
+
+data CollisionPage is Json { version: Int, collisions: List<CollisionView>, next: Text? }
+
+fn list(caller: SignedIn<Text>, request: Request, hotel: Str, wanted: Wanted) -> CollisionPage {
+  database.read(request, state => {
+    pass = access.admit(state, caller, hotel, :see_workings)
+    page = state.ledger.collision_page(pass, wanted.cursor)
+    collisions = page.items.map((Collision { id, version, instruction, held }) => {
+      event = state.ledger.event(pass, version)
+      CollisionView { id, author: event.author, at: event.at, instruction, held }
+    })
+
+    CollisionPage { version: state.ledger.version(pass), collisions, next: page.next }
+  })
+}
+
+data Choice is Json { room: Text, night: Date, current: Cell, proposed: Amount }
+data Choices is Json { version: Int, cells: List<Choice> }
+
+fn show(caller: SignedIn<Text>, request: Request, hotel: Str, id: Code) -> Choices {
+  database.read(request, state => {
+    pass = access.admit(state, caller, hotel, :see_workings)
+    collision = error.found(state.ledger.collision(pass, id))
+    version = state.ledger.version(pass)
+    var cells = List<Choice>()
+    for date, rooms in rooms_by_night(collision.spots()) {
+      seen = state.ledger.night(pass, date, collision.instruction.base_version)
+      night = state.ledger.night(pass, date, version)
+      for room in rooms {
+        proposed = proposal(collision, seen, room)
+        cells.push(Choice { room, night: date, current: held_cell(night, room), proposed })
+      }
+    }
+
+    Choices { version, cells }
+  })
+}
+
+data Settled is Json { version: Int, settled: List<Selection>, held: List<Selection> }
+
+fn post_settlement(
+  caller: SignedIn<Text>,
+  request: Request,
+  hotel: Str,
+  id: Code,
+  settlement: Settlement,
+) -> Response {
+  database.write(request, caller, (state, tx) => {
+    pass = access.admit(state, caller, hotel, :settle)
+    http.json_of(200, settle(edit state.ledger, pass, tx.now, id, settlement))
+  })
+}
+
+fn settle(edit book: Ledger, pass: Pass, now: Moment, id: Code, settlement: Settlement) -> Settled {
+  collision = error.found(book.collision(pass, id))
+  book.check_version(pass, settlement.base_version)
+  spots = collision.spots()
+  chosen = spots.filter(spot => settlement.covers(spot))
+  if chosen.is_empty() {
+    fail error.conflict("None of those cells is held.", code: "not_held")
+  }
+
+  version = book.advance(pass, now, :settlement(id, settlement))
+  for date, rooms in rooms_by_night(chosen) {
+    seen = book.night(pass, date, collision.instruction.base_version)
+    var night = book.night(pass, date, version)
+    for room in rooms {
+      if held_cell(night, room).version > settlement.base_version {
+        fail error.conflict("A cell has changed since base_version. Look again.", code: "stale")
+      }
+
+      amount = match settlement.decision {
+        :keep => continue
+        :accept => proposal(collision, seen, room)
+        :set(other) => other
+      }
+
+      night.cells[room] = Cell { amount, version }
+    }
+
+    if settlement.decision is not :keep { book.save_night(pass, date, night) }
+  }
+
+  whole = collision.instruction.cells
+  held = whole.ranges_of(spots.filter(spot => not settlement.covers(spot)))
+  book.save_collision(pass, Collision { ..collision, held })
+  Settled { version, settled: whole.ranges_of(chosen), held }
+}
+
+fn rooms_by_night(spots: [Spot]) -> Map<Date, List<Text>> {
+  var rooms = Map<Date, List<Text>>()
+  for spot in spots.sorted_by(each => each.night) {
+    rooms.get_or_insert(spot.night, []).push(spot.room)
+  }
+
+  rooms
+}
+
+fn held_cell(night: Night, room: Str) -> Cell {
+  night.cells.get(room) else panic("a cell is only held if another edit has painted it")
+}
+
+// The amount that the held edit's author meant, given the night as they had `seen` it.
+fn proposal(collision: Collision, seen: Night, room: Str) -> Amount {
+  meant = collision.instruction.change.applied_to(seen.cells.get(room)?.amount)
+    else panic("an unpriced cell is never held")
+
+  Amount.of(meant) else panic("an edit that's out of range is never saved")
+}
