@@ -18,7 +18,7 @@ pub fn add_routes(edit router: http.Router<Text>) {
 }
 
 data Wanted is http.Query { from: Date, through: Date, version: Version? = none }
-data NightView is Json { night: Date, cells: Map<Text, Cell> }
+data NightView is Json { night: Date, cells: Map<Text, Cell>, floors: Map<Text, Cell> }
 data GridView is Json { version: Int, nights: List<NightView> }
 
 fn show_grid(caller: SignedIn<Text>, request: Request, hotel: Str, wanted: Wanted) -> GridView {
@@ -27,7 +27,7 @@ fn show_grid(caller: SignedIn<Text>, request: Request, hotel: Str, wanted: Wante
     version = state.ledger.version_or_latest(pass, wanted.version)
     nights = selection.span(wanted.from, wanted.through).map(date => {
       night = state.ledger.night(pass, date, version)
-      NightView { night: date, cells: night.cells }
+      NightView { night: date, cells: night.cells, floors: night.floors }
     })
 
     GridView { version, nights }

@@ -8,8 +8,24 @@ import ./money { Amount, Money, Percent }
 pub data Cell { amount: Amount, version: Int }
 pub Cell is Json
 
-// A painted room has no cell until it's first painted.
-pub data Night { cells: Map<Text, Cell> = Map() }
+// A painted room has no cell until it's first painted. Any room may have a floor.
+pub data Night { cells: Map<Text, Cell> = Map(), floors: Map<Text, Cell> = Map() }
+
+// With no amount, this removes the rooms' floors.
+pub fn Night.set_floors(edit self, rooms: [Code], amount: Amount?, version: Int) {
+  claim every room in rooms { @floors.get(room)?.amount == amount }
+  claim every room: Text {
+    @floors.get(room) == (old @floors).get(room) or any named in rooms { named == room }
+  }
+
+  for room in rooms {
+    if amount is some(lowest) {
+      @floors[room] = Cell { amount: lowest, version }
+    } else {
+      _ = @floors.swap_remove(room)
+    }
+  }
+}
 
 pub type Difference = Money where -1_000_000_000 <= it <= 1_000_000_000
 pub type Raise = Percent where -100 < it <= 10_000
@@ -62,6 +78,7 @@ pub fn Night.merge(
   version: Int,
 ) -> List<Outcome> {
   // Nothing is overwritten that the author didn't see, or didn't name.
+  claim identical(@floors, old @floors)
   claim every room: Text {
     if @cells.get(room) != (old @cells).get(room) {
       (old @cells).get(room) == seen.cells.get(room) and any named in rooms { named == room }

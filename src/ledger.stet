@@ -51,7 +51,12 @@ pub fn Settlement.covers(self, spot: Spot) -> Bool {
 }
 
 // Each Code is an edit's id.
-pub type Cause = catalog | paint(Code, Instruction) | settlement(Code, Settlement)
+pub type Cause =
+  | catalog
+  | paint(Code, Instruction)
+  | settlement(Code, Settlement)
+  | floors(Selection)
+
 pub data Event { author: Text, at: Moment, cause: Cause }
 
 // Each key begins with the hotel.
@@ -170,6 +175,13 @@ pub fn Ledger.guard_change(self, before: Ledger, edit tx: Tx, role_at: fn(Str) -
 
   tx.guard_rule("only a regional manager settles a collision", may_settle)
 
+  may_set_floors = nights.all_changes(before.nights, ((hotel, date, version), _, saved) => {
+    role_at(hotel) is some(:regional_manager)
+      or (saved is some(night) and night.floors == before.night_of(hotel, date, version).floors)
+  })
+
+  tx.guard_rule("only a regional manager changes a floor", may_set_floors)
+
   is_seen = nights.all_changes(before.nights, ((hotel, date, version), _, saved) => {
     night = saved else return false
     event = @events.get((hotel, version)) else return false
@@ -184,7 +196,7 @@ pub fn Ledger.guard_change(self, before: Ledger, edit tx: Tx, role_at: fn(Str) -
 // The newest version whose cells this cause may overwrite.
 fn Cause.seen_version(self) -> Version {
   match self {
-    :catalog => 0
+    :catalog | :floors(_) => 0
     :paint(_, instruction) => instruction.base_version
     :settlement(_, settlement) => settlement.base_version
   }

@@ -14,6 +14,7 @@ import ./hotels
 import ./rates
 import ./edits
 import ./collisions
+import ./floors
 import ./state { database }
 
 fn add_routes(edit router: http.Router<Text>) {
@@ -22,6 +23,7 @@ fn add_routes(edit router: http.Router<Text>) {
   rates.add_routes(edit router)
   edits.add_routes(edit router)
   collisions.add_routes(edit router)
+  floors.add_routes(edit router)
   router.health("/healthz", () => true)
 }
 

@@ -108,3 +108,7 @@ pub fn disputed_hotel(name: Str = "seaview") -> TestHotel {
   expect raise.int_at("version") == 8
   hotel
 }
+
+pub fn TestHotel.set_floors(self, cells: Str, amount: Str) -> Reply {
+  @regional.post("{@path}/floors", object("'cells':{cells},'amount':{amount}"))
+}
