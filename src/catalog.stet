@@ -57,6 +57,9 @@ pub fn Catalog.remove_plan(edit self, code: Str) {
   @plans.retain((other, _) => other != code)
 }
 
+// The room whose cells this one's prices come from, which is itself unless it's derived.
+pub fn Catalog.painted_room(self, room: Str) -> Str { @rooms.get(room)?.base else room }
+
 pub fn Catalog.check_known(self, room: Str) {
   if not @rooms.has(room) {
     fail error.new(422, "The hotel has no such room.", code: "unknown_room")
