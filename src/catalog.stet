@@ -25,7 +25,7 @@ pub type Catalog {
   pub readonly plans: Map<Text, Plan> = Map(),
 }
 
-pub Catalog is Json
+pub Catalog is Equal
 pub Catalog is store.Row
 
 pub fn Catalog.new() -> Catalog { Catalog {} }

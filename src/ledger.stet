@@ -57,6 +57,16 @@ pub type Cause =
   | settlement(Code, Settlement)
   | floors(Selection)
 
+// The cells whose nights this may have repriced, or none if it could be any night.
+pub fn Cause.reach(self) -> Selection? {
+  match self {
+    :catalog => none
+    :paint(_, instruction) => instruction.cells
+    :settlement(_, settlement) => settlement.cells
+    :floors(cells) => cells
+  }
+}
+
 pub data Event { author: Text, at: Moment, cause: Cause }
 
 // Each key begins with the hotel.
@@ -118,6 +128,12 @@ pub fn Ledger.night(self, pass: Pass, date: Date, version: Version) -> Night {
 fn Ledger.night_of(self, hotel: Str, date: Date, version: Int) -> Night {
   rows = @nights.all().under((hotel, date)).through((hotel, date, version))
   rows.reversed().limit(1).values().first() else Night {}
+}
+
+// The first night, from `start` on, that has a row at any version.
+pub fn Ledger.first_night_from(self, pass: Pass, start: Date) -> Date? {
+  keys = @nights.all().under(pass.hotel).from((pass.hotel, start)).limit(1).keys()
+  (try keys.first()).1
 }
 
 pub fn Ledger.save_night(edit self, pass: Pass, date: Date, take night: Night) {

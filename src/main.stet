@@ -15,6 +15,7 @@ import ./rates
 import ./edits
 import ./collisions
 import ./floors
+import ./feed
 import ./state { database }
 
 fn add_routes(edit router: http.Router<Text>) {
@@ -24,6 +25,7 @@ fn add_routes(edit router: http.Router<Text>) {
   edits.add_routes(edit router)
   collisions.add_routes(edit router)
   floors.add_routes(edit router)
+  feed.add_routes(edit router)
   router.health("/healthz", () => true)
 }
 

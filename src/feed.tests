@@ -1,0 +1,73 @@
+import server/scenarios { Reply }
+import ./scenes { TestHotel, furnished_hotel, june, priced_hotel, with_server }
+
+fn fetched(hotel: TestHotel, query: Str) -> Reply { hotel.sales.get("{hotel.path}/prices?{query}") }
+
+fn lines(reply: Reply) -> List<Text> {
+  List.filled_by(reply.int_at("prices.size"), i => {
+    names = ["night", "room", "plan"].map(field => reply.text_at("prices.{i}.{field}"))
+    "{names.join(" ")} {reply.json_at("prices.{i}.price")}"
+  })
+}
+
+test "a sales system gets the derived prices that moved, and not those that rounding kept"
+    with scenarios {
+  with_server(() => {
+    hotel = priced_hotel()
+    expect fetched(hotel, "").int_at("prices.size") == 180
+    expect fetched(hotel, "from=2027-06-02&through=2027-06-03").int_at("prices.size") == 12
+    expect fetched(hotel, "since=6").body == `{"version":6,"prices":[]}`
+
+    _ = hotel.paint(hotel.ann, "nudge", 6, june(["double"], 9, 9), `{"add":1}`)
+    expect lines(fetched(hotel, "since=6"))
+      == ["2027-06-09 double flex 101.00", "2027-06-09 suite flex 146.50"]
+
+    _ = hotel.paint(hotel.ann, "undo", 7, june(["double"], 9, 9), `{"add":-1}`)
+    expect lines(fetched(hotel, "since=6")).is_empty()
+    expect lines(fetched(hotel, "since=7")).size == 2
+  })
+}
+
+test "a floor lifts prices at once, and they go back when it's removed" with scenarios {
+  with_server(() => {
+    hotel = priced_hotel()
+    _ = hotel.set_floors(june(["twin"], 9, 9), "92.34")
+    expect lines(fetched(hotel, "since=6")) == ["2027-06-09 twin saver 92.34"]
+    _ = hotel.set_floors(june(["twin"], 9, 9), "null")
+    expect lines(fetched(hotel, "since=7")) == ["2027-06-09 twin saver 85.00"]
+  })
+}
+
+test "a removed plan's prices are withdrawn" with scenarios {
+  with_server(() => {
+    hotel = priced_hotel()
+    _ = hotel.regional.delete("{hotel.path}/plans/saver")
+    withdrawn = lines(fetched(hotel, "since=6"))
+    expect withdrawn.size == 90 and withdrawn.all(line => line.ends_with("saver null"))
+  })
+}
+
+test "an edit between two pages is left for the next fetch" with scenarios {
+  with_server(() => {
+    hotel = furnished_hotel()
+    years = `{"rooms":["twin"],"from":"9997-01-01","through":"9999-12-31"}`
+    _ = hotel.paint(hotel.ann, "years", 5, years, `{"set":100}`)
+    first = fetched(hotel, "since=5")
+    _ = hotel.paint(hotel.ann, "again", 6, years, `{"set":200}`)
+    second = fetched(hotel, "cursor={first.text_at("next")}")
+    expect first.int_at("prices.size") + second.int_at("prices.size") == 2 * 1_095
+    expect second.int_at("version") == 6 and not second.contains("next")
+    expect second.json_at("prices.0.price") == "100.00"
+    expect fetched(hotel, "since=6").json_at("prices.0.price") == "200.00"
+  })
+}
+
+test "a fetch from a version or a cursor that was never given out is refused" with scenarios {
+  with_server(() => {
+    hotel = priced_hotel()
+    expect fetched(hotel, "since=7").text_at("error") == "unknown_version"
+    expect fetched(hotel, "cursor=0_7_2027-06-01_2027-06-30").text_at("error") == "unknown_version"
+    expect fetched(hotel, "cursor=junk").status() == 400
+    expect fetched(hotel, "from=2027-06-02&through=2027-06-01").status() == 400
+  })
+}
