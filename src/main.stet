@@ -16,6 +16,7 @@ import ./edits
 import ./collisions
 import ./floors
 import ./feed
+import ./explanations
 import ./state { database }
 
 fn add_routes(edit router: http.Router<Text>) {
@@ -26,6 +27,7 @@ fn add_routes(edit router: http.Router<Text>) {
   collisions.add_routes(edit router)
   floors.add_routes(edit router)
   feed.add_routes(edit router)
+  explanations.add_routes(edit router)
   router.health("/healthz", () => true)
 }
 
