@@ -37,6 +37,8 @@ pub fn staffed_hotel(name: Str = "seaview") -> TestHotel {
   TestHotel { path, regional, ann, bo, sales }
 }
 
+pub const saver = `{"discount_percent":12.5,"round_to":5,"rounding":"down"}`
+
 // A hotel at version 5, with three rooms, two plans and no prices.
 pub fn furnished_hotel(name: Str = "seaview") -> TestHotel {
   hotel = staffed_hotel(name)
@@ -45,7 +47,7 @@ pub fn furnished_hotel(name: Str = "seaview") -> TestHotel {
     ("rooms/twin", `{}`),
     ("rooms/suite", `{"base":"double","supplement":45.50}`),
     ("plans/flex", `{}`),
-    ("plans/saver", `{"discount_percent":12.5,"round_to":5,"rounding":"down"}`),
+    ("plans/saver", saver),
   ]
 
   for (path, body) in definitions {

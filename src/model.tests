@@ -1,0 +1,86 @@
+// A plain model of one hotel over a few days of June 2027, in whole cents. It's written from the
+// spec and the README, and calls none of the server's code.
+
+pub const last_day = 8
+pub const all_rooms: List<Text> = ["double", "twin", "suite"]
+
+pub type Place = (Text, Int)       // a room and a day
+pub type Sold = (Text, Int, Text)  // a room, a day and a plan
+
+pub type Step = set_150 | set_99_99 | add_3_33 | up_10_percent | down_7_5_percent
+
+pub data Model {
+  // The painted cents at each version, and the places that each version touched.
+  grids: List<Map<Place, Int>> = [Map()],
+  touched: List<List<Place>> = [[]],
+  // The cents that each edit wanted in each place where it's still held.
+  held: Map<(Text, Place), Int> = Map(),
+  floors: Map<Place, Int> = Map(),
+  supplement: Int = 4_550,
+  has_saver: Bool = true,
+}
+
+pub fn Model.version(self) -> Int { @grids.size - 1 }
+
+pub fn Model.next_version(edit self, writes: [(Place, Int)]) {
+  var next = copy @grids[@version()]
+  for (place, cents) in writes { next[place] = cents }
+  @grids.push(next)
+  @touched.push(writes.map(write => write.0))
+}
+
+fn Model.is_touched_since(self, base: Int, place: Place) -> Bool {
+  @touched[base + 1..].any(places => places.has(place))
+}
+
+pub fn Model.paint(edit self, id: Str, base: Int, places: [Place], step: Step) {
+  var writes = List<(Place, Int)>()
+  for place in places {
+    seen = @grids[base].get(place)
+    cents = match step {
+      :set_150 => 15_000
+      :set_99_99 => 9_999
+      :add_3_33 => (seen else continue) + 333
+      :up_10_percent => ((seen else continue) * 11 + 5) / 10
+      :down_7_5_percent => ((seen else continue) * 37 + 20) / 40
+    }
+
+    if @is_touched_since(base, place) {
+      @held[(id, place)] = cents
+    } else {
+      writes.push((place, cents))
+    }
+  }
+
+  @next_version(writes)
+}
+
+// Returns false if the settlement is refused.
+pub fn Model.settle(edit self, id: Str, base: Int, places: [Place], accepts: Bool) -> Bool {
+  var chosen = List<(Place, Int)>()
+  for place in places { chosen.push((place, @held.get((id, place)) else continue)) }
+  if chosen.is_empty() or chosen.any(each => @is_touched_since(base, each.0)) { return false }
+  @held.retain((key, _) => key.0 != id or not places.has(key.1))
+  if not accepts { chosen.clear() }
+  @next_version(chosen)
+  true
+}
+
+// The suite follows the double. "saver" takes an eighth off, and rounds down to 5.00.
+pub fn Model.prices(self) -> Map<Sold, Int> {
+  var prices = Map<Sold, Int>()
+  for room in all_rooms {
+    for day in 1..=last_day {
+      place: Place = (if room == "suite" { "double" } else { room }, day)
+      painted = @grids[@version()].get(place) else continue
+      full = if room == "suite" { painted + @supplement } else { painted }
+      floor = @floors.get((room, day)) else 0
+      prices[(room, day, "flex")] = max(full, floor)
+      if @has_saver {
+        prices[(room, day, "saver")] = max((full * 7 + 4) / 8 / 500 * 500, floor)
+      }
+    }
+  }
+
+  prices
+}
