@@ -1,7 +1,7 @@
 // The routes for hotels and their staff.
 import error
 import json { Json }
-import server/http { Created, Reply, Request, Response, SignedIn }
+import server/http { Created, Reply, Request, Response, SignedIn, Staff }
 import server/verbs { Verbs }
 import ./access { Role }
 import ./accounts
@@ -18,10 +18,11 @@ pub fn add_routes(edit router: http.Router<Text>) {
 data NewHotel is Json { name: HotelName }
 data HotelView is Json { id: Text, name: Text, role: Role }
 
-fn create(caller: SignedIn<Text>, request: Request, new: NewHotel) -> Response {
+// Only an admin may, since a hotel's history is kept for good, and anyone can sign up.
+fn create(caller: Staff<Text>, request: Request, new: NewHotel) -> Response {
   database.write(request, caller, (state, tx) => {
     id = tx.new_id()
-    state.hotels.insert(id, Hotel { name: new.name, creator: tx.user_id })
+    state.hotels.insert(id, Hotel { name: new.name })
     state.staff.insert((id, tx.user_id), :regional_manager)
     Created(HotelView { id, name: new.name, role: :regional_manager }).respond()
   })

@@ -2,7 +2,14 @@
 import server/scenarios { Reply, TestClient, anonymous, as_user }
 import ./main
 
-pub fn with_server(scene: fn()) { scenarios.run(main.main, scene) }
+pub fn with_server(scene: fn()) {
+  scenarios.run(main.main, settings: ["ADMIN_NAME=admin", "ADMIN_PASSWORD=a long password"], scene)
+}
+
+pub fn log_in_admin() -> TestClient {
+  as_user("admin")
+    .with_login(anonymous().post("/login", "name=admin&password=a+long+password", :form))
+}
 
 // Returns a new member's client and id.
 pub fn sign_up(name: Str) -> (TestClient, Text) {
@@ -29,8 +36,9 @@ pub fn hire(regional: TestClient, path: Str, name: Str, role: Str) -> (TestClien
 }
 
 pub fn staffed_hotel(name: Str = "seaview") -> TestHotel {
-  regional = sign_up("{name}-rita").0
-  path = "/hotels/{regional.post("/hotels", object("'name':'{name}'")).text_at("id")}"
+  admin = log_in_admin()
+  path = "/hotels/{admin.post("/hotels", object("'name':'{name}'")).text_at("id")}"
+  regional = hire(admin, path, "{name}-rita", "regional_manager").0
   ann = hire(regional, path, "{name}-ann", "revenue_manager").0
   bo = hire(regional, path, "{name}-bo", "revenue_manager").0
   sales = hire(regional, path, "{name}-sales", "sales").0

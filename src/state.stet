@@ -5,13 +5,7 @@ import ./access { Role }
 import ./ledger { Ledger }
 
 pub type HotelName = Text where 1 <= it.size <= 200
-pub data Hotel { name: HotelName, creator: Text }
-
-pub data HotelIndexes { creator: store.Index<Text> }
-
-pub HotelIndexes is store.Indexes<Text, Hotel> {
-  fn add_keys(edit self, _id: Text, hotel: Hotel) { @creator.add(hotel.creator) }
-}
+pub data Hotel { name: HotelName }
 
 pub data StaffIndexes { member: store.Index<Text> }
 
@@ -20,7 +14,7 @@ pub StaffIndexes is store.Indexes<(Text, Text), Role> {
 }
 
 pub type State {
-  pub hotels: store.Table<Text, Hotel, store.InMemory, HotelIndexes> = store.Table(),
+  pub hotels: store.Table<Text, Hotel> = store.Table(),
   // By hotel and member.
   pub staff: store.Table<(Text, Text), Role, store.InMemory, StaffIndexes> = store.Table(),
   pub ledger: Ledger = Ledger(),
@@ -34,15 +28,9 @@ pub State is saved_state.Stored {
   keeps_members = true
 
   fn rules(before: State, after: State, edit tx: Tx) {
-    State { hotels, staff, ledger: _ } = after
+    State { hotels: _, staff, ledger: _ } = after
     member = copy tx.user_id
     after.ledger.guard_change(before.ledger, edit tx, hotel => before.staff.get((hotel, member)))
-
-    tx.guard_rule(
-      "a member creates at most 1,000 hotels",
-      hotels.count_by(it => it.creator, tx.user_id) <= 1_000,
-      message: "You have created too many hotels.",
-    )
 
     by_regional_manager = staff.all_changes(before.staff, ((hotel, _), _, _) => {
       before.staff.get((hotel, tx.user_id)) is some(:regional_manager)

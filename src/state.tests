@@ -5,7 +5,7 @@
 // manager and Ann is a revenue manager.
 fn is_allowed(member: Str, make_edit: fn(edit State)) -> Bool {
   var before = State {}
-  before.hotels.put("seaview", Hotel { name: "Seaview", creator: "rita" })
+  before.hotels.put("seaview", Hotel { name: "Seaview" })
   before.staff.put(("seaview", "rita"), :regional_manager)
   before.staff.put(("seaview", "ann"), :revenue_manager)
   var after = copy before, tx = saved_state.fake_tx(member, Moment.epoch())
@@ -17,10 +17,4 @@ fn is_allowed(member: Str, make_edit: fn(edit State)) -> Bool {
 test "only a regional manager changes a hotel's staff" {
   expect is_allowed("rita", state => state.staff.put(("seaview", "ann"), :regional_manager))
   expect not is_allowed("ann", state => state.staff.put(("seaview", "ann"), :regional_manager))
-}
-
-test "a member creates at most 1,000 hotels" {
-  hotel = Hotel { name: "Inn", creator: "ann" }
-  expect is_allowed("ann", state => for i in 0..1_000 { state.hotels.put("{i}", hotel) })
-  expect not is_allowed("ann", state => for i in 0..1_001 { state.hotels.put("{i}", hotel) })
 }
