@@ -4,10 +4,13 @@ import json { Json }
 import server/http { SignedIn }
 import ./state { State }
 
+// An admin creates hotels and assigns their staff. Every other role is held at one hotel.
+pub const admin_role = 1
+
 pub type Role = regional_manager | revenue_manager | sales
 pub Role is Json
 
-pub type Action = see_prices | see_workings | paint | settle | set_floors | define_rates | set_staff
+pub type Action = see_prices | see_workings | paint | settle | set_floors | define_rates
 
 // `see_workings` covers all that lies behind a price: the grid, the floors and the collisions.
 table may(role: Role, action: Action) -> Bool {
@@ -24,7 +27,7 @@ pub check Pass { pub hotel: Text, pub member: Text }
 pub fn admit(state: State, caller: SignedIn<Text>, hotel: Str, action: Action) -> Pass {
   claim if succeeds { result.hotel == hotel and result.member == caller.id }
   claim if succeeds { state.staff.row((hotel, caller.id)) is not none }
-  claim if succeeds and action is :settle | :set_floors | :define_rates | :set_staff {
+  claim if succeeds and action is :settle | :set_floors | :define_rates {
     state.staff.row((hotel, caller.id)) is some(:regional_manager)
   }
 

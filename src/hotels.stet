@@ -58,30 +58,30 @@ fn list_staff(caller: SignedIn<Text>, request: Request, hotel: Str, wanted: Want
 
 data NewRole is Json { role: Role }
 
+// Only an admin may, or one hotel could enlist another's people, and so learn their names.
 fn set_role(
-  caller: SignedIn<Text>,
+  caller: Staff<Text>,
   request: Request,
   hotel: Str,
   member: Str,
   new: NewRole,
 ) -> Response {
   database.write(request, caller, (state, tx) => {
-    pass = access.admit(state, caller, hotel, :set_staff)
+    if not state.hotels.has(hotel) { fail error.not_found() }
     name = error.found(tx.members.get(member)).name
-    if state.staff.get((pass.hotel, member)) is some(role) and role != new.role {
+    if state.staff.get((hotel, member)) is some(role) and role != new.role {
       tx.withhold_stored_responses(member)
     }
 
-    state.staff.put((pass.hotel, member), new.role)
+    state.staff.put((hotel, member), new.role)
     http.json_of(200, StaffView { id: member, name, role: new.role })
   })
 }
 
-fn dismiss(caller: SignedIn<Text>, request: Request, hotel: Str, member: Str) -> Response {
+fn dismiss(caller: Staff<Text>, request: Request, hotel: Str, member: Str) -> Response {
   database.write(request, caller, (state, tx) => {
-    pass = access.admit(state, caller, hotel, :set_staff)
-    if not state.staff.has((pass.hotel, member)) { fail error.not_found() }
-    state.staff.remove((pass.hotel, member))
+    if not state.staff.has((hotel, member)) { fail error.not_found() }
+    state.staff.remove((hotel, member))
     tx.withhold_stored_responses(member)
     http.empty(204)
   })

@@ -14,15 +14,15 @@ test "only an admin creates a hotel" with scenarios {
   })
 }
 
-test "only a regional manager hires and dismisses" with scenarios {
+test "only an admin hires and dismisses" with scenarios {
   with_server(() => {
-    hotel = staffed_hotel()
-    (cy, id) = hire(hotel.regional, hotel.path, "cy", "revenue_manager")
+    (hotel, admin) = (staffed_hotel(), log_in_admin())
+    (cy, id) = hire(admin, hotel.path, "cy", "revenue_manager")
     expect cy.get("{hotel.path}/staff").int_at("staff.size") == 6
     expect cy.put("{hotel.path}/staff/{id}", `{"role":"regional_manager"}`).status() == 403
-    expect hotel.ann.delete("{hotel.path}/staff/{id}").status() == 403
-    expect hotel.regional.put("{hotel.path}/staff/nobody", `{"role":"sales"}`).status() == 404
-    expect hotel.regional.delete("{hotel.path}/staff/{id}").status() == 204
+    expect hotel.regional.delete("{hotel.path}/staff/{id}").status() == 403
+    expect admin.put("{hotel.path}/staff/nobody", `{"role":"sales"}`).status() == 404
+    expect admin.delete("{hotel.path}/staff/{id}").status() == 204
     expect cy.get("{hotel.path}/staff").status() == 404
   })
 }

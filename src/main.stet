@@ -9,6 +9,7 @@ import server/http
 import server/members
 import server/saved_state
 import server/saved_state_disk
+import ./access { admin_role }
 import ./accounts
 import ./hotels
 import ./rates
@@ -18,8 +19,6 @@ import ./floors
 import ./feed
 import ./explanations
 import ./state { database }
-
-const admin_role = 1
 
 fn add_routes(edit router: http.Router<Text>) {
   accounts.add_routes(edit router)

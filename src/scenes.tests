@@ -29,9 +29,9 @@ pub data TestHotel {
   sales: TestClient,
 }
 
-pub fn hire(regional: TestClient, path: Str, name: Str, role: Str) -> (TestClient, Text) {
+pub fn hire(admin: TestClient, path: Str, name: Str, role: Str) -> (TestClient, Text) {
   (client, id) = sign_up(name)
-  expect regional.put("{path}/staff/{id}", object("'role':'{role}'")).status() == 200
+  expect admin.put("{path}/staff/{id}", object("'role':'{role}'")).status() == 200
   (client, id)
 }
 
@@ -39,9 +39,9 @@ pub fn staffed_hotel(name: Str = "seaview") -> TestHotel {
   admin = log_in_admin()
   path = "/hotels/{admin.post("/hotels", object("'name':'{name}'")).text_at("id")}"
   regional = hire(admin, path, "{name}-rita", "regional_manager").0
-  ann = hire(regional, path, "{name}-ann", "revenue_manager").0
-  bo = hire(regional, path, "{name}-bo", "revenue_manager").0
-  sales = hire(regional, path, "{name}-sales", "sales").0
+  ann = hire(admin, path, "{name}-ann", "revenue_manager").0
+  bo = hire(admin, path, "{name}-bo", "revenue_manager").0
+  sales = hire(admin, path, "{name}-sales", "sales").0
   TestHotel { path, regional, ann, bo, sales }
 }
 

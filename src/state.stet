@@ -32,12 +32,8 @@ pub State is saved_state.Stored {
     member = copy tx.user_id
     after.ledger.guard_change(before.ledger, edit tx, hotel => before.staff.get((hotel, member)))
 
-    by_regional_manager = staff.all_changes(before.staff, ((hotel, _), _, _) => {
-      before.staff.get((hotel, tx.user_id)) is some(:regional_manager)
-        or not before.hotels.has(hotel)
-    })
-
-    tx.guard_rule("only a regional manager changes a hotel's staff", by_regional_manager)
+    by_admin = staff.all_changes(before.staff, (_, _, _) => tx.role >= access.admin_role)
+    tx.guard_rule("only an admin changes a hotel's staff", by_admin)
 
     is_managed = staff.all_changes(before.staff, ((hotel, _), _, _) => {
       staff.all().under(hotel).values().has(:regional_manager)
