@@ -7,8 +7,7 @@ import ./scenes { disputed_hotel, hire, june, log_in_admin, with_server }
 fn set_up_hotel(name: Str) -> Customer {
   (hotel, admin) = (disputed_hotel(name), log_in_admin())
   (spare, spare_id) = hire(admin, hotel.path, "{name}-spare", "regional_manager")
-  _ = hotel.settle("raise", 8, `"accept"`, june(["double"], 12, 12, ["sat"]))
-  _ = hotel.paint(hotel.ann, "{name}-edit", 9, june(["twin"], 1, 9, ["sat"]), `{"add":5}`)
+  _ = hotel.paint(hotel.ann, "{name}-edit", 8, june(["twin"], 1, 9, ["sat"]), `{"add":5}`)
   _ = hotel.regional.put("{hotel.path}/plans/{name}-plan", `{}`)
   _ = hotel.regional.get("{hotel.path}/prices?cursor=6_9_2027-06-12_2027-06-13")
   _ = hotel.set_floors(june(["suite"], 12, 13), "140")
@@ -18,6 +17,7 @@ fn set_up_hotel(name: Str) -> Customer {
     expect hotel.regional.get("{hotel.path}/{path}").status() == 200
   }
 
+  _ = hotel.settle("raise", 8, `"accept"`, june(["double"], 12, 12, ["sat"]))
   Customer {
     people: [hotel.regional, hotel.ann, hotel.bo, hotel.sales],
     staff: [admin],
