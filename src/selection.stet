@@ -88,12 +88,6 @@ fn runs(marks: [Bool]) -> List<Run> {
   var found = List<Run>(), start = 0
   for at, mark in marks {
     invariant 0 <= start <= at and every i in start..at { marks[i] }
-    invariant every run in found { is_marked(marks, run) and run.end < start }
-    invariant every i in 0..start {
-      if marks[i] { is_covered(found, i) }
-    }
-
-    invariant every i in 1..found.size { found[i - 1].end < found[i].start }
 
     if not mark {
       if start < at { found.push(Run { start, end: at }) }

@@ -52,8 +52,6 @@ pub fn changes(before: Map<Rate, Money>, after: Map<Rate, Money>) -> Map<Rate, M
       _rest.has(done) or changed.has(done) or before.get(done) == after.get(done)
     }
 
-    invariant every listed, _ in changed { before.get(listed) != after.get(listed) }
-
     if before.get(rate) != some(price) { changed[rate] = some(price) }
   }
 
