@@ -26,9 +26,13 @@ pub check Pass { pub hotel: Text, pub member: Text }
 // A hotel where the caller doesn't work gets 404, as if it didn't exist.
 pub fn admit(state: State, caller: SignedIn<Text>, hotel: Str, action: Action) -> Pass {
   claim if succeeds { result.hotel == hotel and result.member == caller.id }
-  claim if succeeds { state.staff.row((hotel, caller.id)) is not none }
-  claim if succeeds and action is :settle | :set_floors | :define_rates {
-    state.staff.row((hotel, caller.id)) is some(:regional_manager)
+
+  // This doesn't call `may`, or a slip in that table would change the claim too.
+  claim succeeds == match state.staff.row((hotel, caller.id)) {
+    none => false
+    some(:sales) => action is :see_prices
+    some(:revenue_manager) => action is :see_prices | :see_workings | :paint
+    some(:regional_manager) => true
   }
 
   role = error.found(state.staff.get((hotel, caller.id)))
