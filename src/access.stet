@@ -2,6 +2,7 @@
 import error
 import json { Json }
 import server/http { SignedIn }
+import server/saved_state { Tx }
 import ./state { State }
 
 // An admin creates hotels and assigns their staff. Every other role is held at one hotel.
@@ -23,22 +24,32 @@ table may(role: Role, action: Action) -> Bool {
 // Shows that a member was admitted to a hotel, for the length of one read or change.
 pub check Pass { pub hotel: Text, pub member: Text }
 
-// A hotel where the caller doesn't work gets 404, as if it didn't exist.
+// Admits the caller of a read.
 pub fn admit(state: State, caller: SignedIn<Text>, hotel: Str, action: Action) -> Pass {
-  claim if succeeds { result.hotel == hotel and result.member == caller.id }
+  admit_member(state, caller.id, hotel, action)
+}
+
+// Admits whoever is making a change. The proofs of `State.rules` only know them by `tx`.
+pub fn admit_writer(state: State, tx: Tx, hotel: Str, action: Action) -> Pass {
+  admit_member(state, tx.user_id, hotel, action)
+}
+
+// A hotel where the member doesn't work gets 404, as if it didn't exist.
+fn admit_member(state: State, member: Str, hotel: Str, action: Action) -> Pass {
+  claim if succeeds { result.hotel == hotel and result.member == member }
 
   // This doesn't call `may`, or a slip in that table would change the claim too.
-  claim succeeds == match state.staff.row((hotel, caller.id)) {
+  claim succeeds == match state.staff.row((hotel, member)) {
     none => false
     some(:sales) => action is :see_prices
     some(:revenue_manager) => action is :see_prices | :see_workings | :paint
     some(:regional_manager) => true
   }
 
-  role = error.found(state.staff.get((hotel, caller.id)))
+  role = error.found(state.staff.get((hotel, member)))
   if not may(role, action) {
     fail error.forbidden("Your role can't do that.", code: "not_allowed")
   }
 
-  Pass { hotel, member: caller.id }
+  Pass { hotel, member }
 }

@@ -75,7 +75,7 @@ fn post_settlement(
   settlement: Settlement,
 ) -> Response {
   database.write(request, caller, (state, tx) => {
-    pass = access.admit(state, caller, hotel, :settle)
+    pass = access.admit_writer(state, tx, hotel, :settle)
     http.json_of(200, settle(edit state.ledger, pass, tx.now, id, settlement))
   })
 }
@@ -90,7 +90,10 @@ fn settle(edit book: Ledger, pass: Pass, now: Moment, id: Code, settlement: Sett
   }
 
   version = book.advance(pass, now, :settlement(id, settlement))
+  spec start = book
   for date, rooms in rooms_by_night(chosen) {
+    invariant book.only_saved_nights_since(start, pass)
+
     seen = book.night(pass, date, collision.instruction.base_version)
     var night = book.night(pass, date, version)
     for room in rooms {

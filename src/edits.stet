@@ -44,7 +44,7 @@ fn put_edit(
   instruction: Instruction,
 ) -> Response {
   database.write(request, rules.caller(caller).ignore_idempotency_key(), (state, tx) => {
-    pass = access.admit(state, caller, hotel, :paint)
+    pass = access.admit_writer(state, tx, hotel, :paint)
     receipt = state.ledger.receipt(pass, id)
       else return http.json_of(201, paint(edit state.ledger, pass, tx.now, id, instruction))
 
@@ -71,7 +71,10 @@ fn paint(
   for room in cells.rooms { defined.check_painted(room) }
 
   var applied = List<Spot>(), held = List<Spot>(), unpriced = List<Spot>()
+  spec start = book
   for date in cells.nights() {
+    invariant book.only_saved_nights_since(start, pass)
+
     seen = book.night(pass, date, base_version)
     var night = book.night(pass, date, version)
     outcomes = night.merge(seen, cells.rooms, change, version) catch _ {
@@ -98,6 +101,6 @@ fn paint(
   }
 
   book.save_receipt(pass, id, receipt)
-  book.save_collision(pass, Collision { id, version, instruction, held: receipt.held })
+  book.open_collision(pass, Collision { id, version, instruction, held: receipt.held })
   receipt
 }

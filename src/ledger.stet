@@ -5,10 +5,11 @@
 //
 // The tables are private, and each key is built from a Pass, so a route can only reach a hotel to
 // which its caller was admitted.
+part ledger_rules
+
 import error
 import json { Json }
 import time { Date }
-import server/saved_state { Tx }
 import server/store { OnDisk, Table }
 import ./access { Pass, Role }
 import ./catalog { Catalog, Code }
@@ -140,6 +141,14 @@ pub fn Ledger.save_night(edit self, pass: Pass, date: Date, take night: Night) {
   @nights.insert((pass.hotel, date, @version(pass)), night)
 }
 
+// What a loop that calls `save_night` keeps true, for the proofs of `State.rules`.
+pub spec fn Ledger.only_saved_nights_since(self, start: Ledger, pass: Pass) -> Bool {
+  @nights.has_same_origin(start.nights) and every key: (Text, Date, Int) {
+    identical(@nights.row(key), start.nights.row(key))
+      or (key.0 == pass.hotel and key.2 == start.version(pass))
+  }
+}
+
 pub fn Ledger.receipt(self, pass: Pass, id: Code) -> Receipt? { @receipts.get((pass.hotel, id)) }
 
 pub fn Ledger.save_receipt(edit self, pass: Pass, id: Code, take receipt: Receipt) {
@@ -156,68 +165,12 @@ pub fn Ledger.collision_page(self, pass: Pass, cursor: Str) -> store.Page<Collis
   @collisions.all().under(pass.hotel).page(cursor, 20, (_, collision) => collision)
 }
 
+pub fn Ledger.open_collision(edit self, pass: Pass, take collision: Collision) {
+  key: (Text, Int) = (pass.hotel, collision.version)
+  if not collision.held.is_empty() { @collisions.insert(key, collision) }
+}
+
 pub fn Ledger.save_collision(edit self, pass: Pass, take collision: Collision) {
   key: (Text, Int) = (pass.hotel, collision.version)
   if collision.held.is_empty() { @collisions.remove(key) } else { @collisions.put(key, collision) }
-}
-
-// The ledger's part of `State.rules`. `role_at` gives the role at a hotel of whoever made the
-// change.
-pub fn Ledger.guard_change(self, before: Ledger, edit tx: Tx, role_at: fn(Str) -> Role?) {
-  // A new table won't compile until it's listed here.
-  Ledger { versions: _, events, catalogs, nights, receipts, collisions } = self
-
-  keeps_history = events.all_old_rows(before.events, _ => false)
-    and receipts.all_old_rows(before.receipts, _ => false)
-    and nights.all_changes(
-      before.nights,
-      ((hotel, _, version), _, _) => @is_new(before, hotel, version),
-    )
-    and catalogs.all_changes(
-      before.catalogs,
-      ((hotel, version), _, _) => @is_new(before, hotel, version),
-    )
-  tx.guard_rule("a past version never changes", keeps_history)
-
-  may_define = catalogs.all_changes(
-    before.catalogs,
-    ((hotel, _), _, _) => role_at(hotel) is some(:regional_manager),
-  )
-  tx.guard_rule("only a regional manager defines rooms and plans", may_define)
-
-  may_settle = collisions.all_changes(before.collisions, ((hotel, _), earlier, _) => {
-    earlier is none or role_at(hotel) is some(:regional_manager)
-  })
-
-  tx.guard_rule("only a regional manager settles a collision", may_settle)
-
-  may_set_floors = nights.all_changes(before.nights, ((hotel, date, version), _, saved) => {
-    role_at(hotel) is some(:regional_manager)
-      or (saved is some(night) and night.floors == before.night_of(hotel, date, version).floors)
-  })
-
-  tx.guard_rule("only a regional manager changes a floor", may_set_floors)
-
-  is_seen = nights.all_changes(before.nights, ((hotel, date, version), _, saved) => {
-    night = saved else return false
-    event = @events.get((hotel, version)) else return false
-    before.night_of(hotel, date, version).cells.all((room, cell) => {
-      cell.version <= event.cause.seen_version() or night.cells.get(room) == some(cell)
-    })
-  })
-
-  tx.guard_rule("nobody overwrites a cell that they haven't seen", is_seen)
-}
-
-// The newest version whose cells this cause may overwrite.
-fn Cause.seen_version(self) -> Version {
-  match self {
-    :catalog | :floors(_) => 0
-    :paint(_, instruction) => instruction.base_version
-    :settlement(_, settlement) => settlement.base_version
-  }
-}
-
-fn Ledger.is_new(self, before: Ledger, hotel: Str, version: Int) -> Bool {
-  before.version_of(hotel) < version <= @version_of(hotel)
 }

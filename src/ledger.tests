@@ -1,6 +1,8 @@
 // These tests break the ledger's rules on purpose. The routes never do, so nothing else would
 // notice if a rule were weakened.
+import server/saved_state
 import ./grid { Cell }
+import ./state { State }
 
 const date = Date { year: 2027, month: 6, day: 1 }
 
@@ -16,9 +18,9 @@ fn twin_at(version: Int) -> Map<Text, Cell> {
   Map.of_pairs([("twin", Cell { amount: 100, version })])
 }
 
-// Returns whether someone in `role` may make this edit as version 2, having seen `base_version`.
-// Version 1 painted the twin, and has a collision.
-fn is_allowed(role: Role, base_version: Version, make_edit: fn(edit Ledger)) -> Bool {
+// The rule that's broken if someone in `role` makes this edit as version 2, having seen
+// `base_version`. Version 1 painted the twin, and has a collision.
+fn broken_rule(role: Role?, base_version: Version, make_edit: fn(edit Ledger)) -> Text? {
   var before = Ledger {}
   first = instruction(0)
   before.versions.put("inn", 1)
@@ -31,13 +33,19 @@ fn is_allowed(role: Role, base_version: Version, make_edit: fn(edit Ledger)) -> 
     held: [first.cells],
   })
 
-  var after = copy before, tx = saved_state.fake_tx("ann", Moment.epoch())
+  var after = copy before
   after.versions.put("inn", 2)
   cause: Cause = :paint("second", instruction(base_version))
   after.events.put(("inn", 2), Event { author: "ann", at: Moment.epoch(), cause })
   make_edit(edit after)
-  after.guard_change(before, edit tx, _ => role)
-  tx.broken_rule is none
+
+  var saved = State { ledger: before }, tx = saved_state.fake_tx("ann", Moment.epoch())
+  saved.staff.put(("elsewhere", "ann"), :regional_manager)
+  if role is some(held) { saved.staff.put(("inn", "ann"), held) }
+  var changed = copy saved
+  changed.ledger = after
+  saved_state.run_rules(saved, changed, edit tx)
+  tx.broken_rule.map(rule => "{rule}")
 }
 
 fn repaint(edit book: Ledger) {
@@ -45,21 +53,29 @@ fn repaint(edit book: Ledger) {
 }
 
 test "nobody overwrites a cell that they haven't seen" {
-  expect is_allowed(:revenue_manager, 1, repaint)
-  expect not is_allowed(:regional_manager, 0, repaint)
+  expect broken_rule(:revenue_manager, 1, repaint) is none
+  expect broken_rule(:regional_manager, 0, repaint)
+    == "nobody overwrites a cell that they haven't seen"
 }
 
 test "a past version never changes, and a receipt is kept" {
-  expect not is_allowed(:regional_manager, 1, book => book.nights.remove(("inn", date, 1)))
-  expect not is_allowed(:regional_manager, 1, book => book.catalogs.put(("inn", 1), Catalog()))
-  expect not is_allowed(:regional_manager, 1, book => book.receipts.remove(("inn", "first")))
+  rule = "a past version never changes"
+  expect broken_rule(:regional_manager, 1, book => book.nights.remove(("inn", date, 1))) == rule
+  expect broken_rule(:regional_manager, 1, book => book.catalogs.put(("inn", 1), Catalog())) == rule
+  expect broken_rule(:regional_manager, 1, book => book.receipts.remove(("inn", "first"))) == rule
+  expect broken_rule(:regional_manager, 1, book => book.versions.put("inn", 0)) == rule
+}
+
+test "neither a sales system nor another hotel's manager can paint" {
+  role: Role? = each(some(Role.sales), none)
+  expect broken_rule(role, 1, repaint) == "only a hotel's managers change its rates"
 }
 
 test "only a regional manager settles, sets floors and defines rates" {
   role = each(Role.all)
   may = role == :regional_manager
   floored = Night { cells: twin_at(1), floors: twin_at(2) }
-  expect is_allowed(role, 1, book => book.collisions.remove(("inn", 1))) == may
-  expect is_allowed(role, 1, book => book.nights.put(("inn", date, 2), floored)) == may
-  expect is_allowed(role, 1, book => book.catalogs.put(("inn", 2), Catalog())) == may
+  expect (broken_rule(role, 1, book => book.collisions.remove(("inn", 1))) is none) == may
+  expect (broken_rule(role, 1, book => book.nights.put(("inn", date, 2), floored)) is none) == may
+  expect (broken_rule(role, 1, book => book.catalogs.put(("inn", 2), Catalog())) is none) == may
 }

@@ -57,7 +57,7 @@ fn revise(
   change: fn(edit Catalog) fails error.Error,
 ) -> Response {
   database.write(request, caller, (state, tx) => {
-    pass = access.admit(state, caller, hotel, :define_rates)
+    pass = access.admit_writer(state, tx, hotel, :define_rates)
     version = state.ledger.advance(pass, tx.now, :catalog)
     var draft = state.ledger.catalog(pass, version)
     change(edit draft)

@@ -28,9 +28,30 @@ pub State is saved_state.Stored {
   keeps_members = true
 
   fn rules(before: State, after: State, edit tx: Tx) {
-    State { hotels: _, staff, ledger: _ } = after
+    State { hotels: _, staff, ledger: book } = after
+    earlier = before.ledger
     member = copy tx.user_id
-    after.ledger.guard_change(before.ledger, edit tx, hotel => before.staff.get((hotel, member)))
+
+    kept_history = tx.keeps_rule("a past version never changes", book.keeps_history(earlier))
+    proved require kept_history
+
+    by_manager = book.is_by_manager(earlier, hotel => before.staff.get((hotel, member)))
+    kept_by_manager = tx.keeps_rule("only a hotel's managers change its rates", by_manager)
+    proved require kept_by_manager
+
+    may_define = book.may_define(earlier, hotel => before.staff.get((hotel, member)))
+    kept_may_define = tx.keeps_rule("only a regional manager defines rooms and plans", may_define)
+    proved require kept_may_define
+
+    may_settle = book.may_settle(earlier, hotel => before.staff.get((hotel, member)))
+    kept_may_settle = tx.keeps_rule("only a regional manager settles a collision", may_settle)
+    proved require kept_may_settle
+
+    may_set_floors = book.may_set_floors(earlier, hotel => before.staff.get((hotel, member)))
+    tx.guard_rule("only a regional manager changes a floor", may_set_floors)
+
+    is_seen = book.overwrites_only_seen_cells(earlier)
+    tx.guard_rule("nobody overwrites a cell that they haven't seen", is_seen)
 
     by_admin = staff.all_changes(before.staff, (_, _, _) => tx.role >= access.admin_role)
     tx.guard_rule("only an admin changes a hotel's staff", by_admin)

@@ -1,0 +1,74 @@
+// What `State.rules` asks about a change to the ledger. In each function, `self` is the ledger
+// after the change, and `role_at` gives the role at a hotel of whoever made it.
+part of ledger
+
+pub inline fn Ledger.keeps_history(self, before: Ledger) -> Bool {
+  // A new table won't compile until it's listed here.
+  Ledger { versions, events, catalogs, nights, receipts, collisions: _ } = self
+
+  versions.all_changes(
+    before.versions,
+    (hotel, _, _) => before.version_of(hotel) < @version_of(hotel),
+  )
+    and events.all_old_rows(before.events, _ => false)
+    and receipts.all_old_rows(before.receipts, _ => false)
+    and nights.all_changes(
+      before.nights,
+      ((hotel, _, version), _, _) => @is_new(before, hotel, version),
+    )
+    and catalogs.all_changes(
+      before.catalogs,
+      ((hotel, version), _, _) => @is_new(before, hotel, version),
+    )
+}
+
+// Each night or catalog that's saved takes a new version, so this covers those too.
+pub inline fn Ledger.is_by_manager(self, before: Ledger, role_at: fn(Str) -> Role?) -> Bool {
+  @versions.all_changes(
+    before.versions,
+    (hotel, _, _) => role_at(hotel) is some(:regional_manager | :revenue_manager),
+  )
+}
+
+pub inline fn Ledger.may_define(self, before: Ledger, role_at: fn(Str) -> Role?) -> Bool {
+  @catalogs.all_changes(
+    before.catalogs,
+    ((hotel, _), _, _) => role_at(hotel) is some(:regional_manager),
+  )
+}
+
+pub inline fn Ledger.may_settle(self, before: Ledger, role_at: fn(Str) -> Role?) -> Bool {
+  @collisions.all_changes(before.collisions, ((hotel, _), earlier, _) => {
+    earlier is none or role_at(hotel) is some(:regional_manager)
+  })
+}
+
+pub fn Ledger.may_set_floors(self, before: Ledger, role_at: fn(Str) -> Role?) -> Bool {
+  @nights.all_changes(before.nights, ((hotel, date, version), _, saved) => {
+    role_at(hotel) is some(:regional_manager)
+      or (saved is some(night) and night.floors == before.night_of(hotel, date, version).floors)
+  })
+}
+
+pub fn Ledger.overwrites_only_seen_cells(self, before: Ledger) -> Bool {
+  @nights.all_changes(before.nights, ((hotel, date, version), _, saved) => {
+    night = saved else return false
+    event = @events.get((hotel, version)) else return false
+    before.night_of(hotel, date, version).cells.all((room, cell) => {
+      cell.version <= event.cause.seen_version() or night.cells.get(room) == some(cell)
+    })
+  })
+}
+
+// The newest version whose cells this cause may overwrite.
+fn Cause.seen_version(self) -> Version {
+  match self {
+    :catalog | :floors(_) => 0
+    :paint(_, instruction) => instruction.base_version
+    :settlement(_, settlement) => settlement.base_version
+  }
+}
+
+fn Ledger.is_new(self, before: Ledger, hotel: Str, version: Int) -> Bool {
+  before.version_of(hotel) < version <= @version_of(hotel)
+}
