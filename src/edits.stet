@@ -45,16 +45,30 @@ fn put_edit(
 ) -> Response {
   database.write(request, rules.caller(caller).ignore_idempotency_key(), (state, tx) => {
     pass = access.admit_writer(state, tx, hotel, :paint)
-    receipt = state.ledger.receipt(pass, id)
-      else return http.json_of(201, paint(edit state.ledger, pass, tx.now, id, instruction))
-
-    first = state.ledger.event(pass, receipt.version)
-    if first.author != pass.member or first.cause != :paint(id, instruction) {
-      fail error.conflict("A different edit has that id.", code: "id_reused")
-    }
-
-    http.json_of(200, receipt)
+    paint_once(edit state.ledger, pass, tx.now, id, instruction)
   })
+}
+
+fn paint_once(
+  edit book: Ledger,
+  pass: Pass,
+  now: Moment,
+  id: Code,
+  instruction: Instruction,
+) -> Response {
+  // An edit that's accepted has a receipt, and one that already had a receipt changes nothing.
+  claim if succeeds { book.has_receipt(pass, id) }
+  claim if (old book).has_receipt(pass, id) { identical(book, old book) }
+
+  receipt = book.receipt(pass, id)
+    else return http.json_of(201, paint(edit book, pass, now, id, instruction))
+
+  first = book.event(pass, receipt.version)
+  if first.author != pass.member or first.cause != :paint(id, instruction) {
+    fail error.conflict("A different edit has that id.", code: "id_reused")
+  }
+
+  http.json_of(200, receipt)
 }
 
 fn paint(

@@ -151,6 +151,10 @@ pub spec fn Ledger.only_saved_nights_since(self, start: Ledger, pass: Pass) -> B
 
 pub fn Ledger.receipt(self, pass: Pass, id: Code) -> Receipt? { @receipts.get((pass.hotel, id)) }
 
+pub spec fn Ledger.has_receipt(self, pass: Pass, id: Code) -> Bool {
+  @receipts.row((pass.hotel, id)) is not none
+}
+
 pub fn Ledger.save_receipt(edit self, pass: Pass, id: Code, take receipt: Receipt) {
   @receipts.insert((pass.hotel, id), receipt)
 }

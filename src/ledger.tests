@@ -18,6 +18,15 @@ fn twin_at(version: Int) -> Map<Text, Cell> {
   Map.of_pairs([("twin", Cell { amount: 100, version })])
 }
 
+fn receipt_at(version: Version) -> Receipt {
+  Receipt { version, applied: [], held: [], unpriced: [] }
+}
+
+fn record(edit book: Ledger, version: Version, cause: Cause) {
+  book.versions.put("inn", version)
+  book.events.put(("inn", version), Event { author: "ann", at: Moment.epoch(), cause })
+}
+
 // The rule that's broken if someone in `role` makes this edit as version 2, having seen
 // `base_version`. Version 1 painted the twin, and has a collision.
 fn broken_rule(role: Role?, base_version: Version, make_edit: fn(edit Ledger)) -> Text? {
@@ -25,7 +34,7 @@ fn broken_rule(role: Role?, base_version: Version, make_edit: fn(edit Ledger)) -
   first = instruction(0)
   before.versions.put("inn", 1)
   before.nights.put(("inn", date, 1), Night { cells: twin_at(1) })
-  before.receipts.put(("inn", "first"), Receipt { version: 1, applied: [], held: [], unpriced: [] })
+  before.receipts.put(("inn", "first"), receipt_at(1))
   before.collisions.put(("inn", 1), Collision {
     id: "first",
     version: 1,
@@ -34,9 +43,8 @@ fn broken_rule(role: Role?, base_version: Version, make_edit: fn(edit Ledger)) -
   })
 
   var after = copy before
-  after.versions.put("inn", 2)
-  cause: Cause = :paint("second", instruction(base_version))
-  after.events.put(("inn", 2), Event { author: "ann", at: Moment.epoch(), cause })
+  record(edit after, 2, :paint("second", instruction(base_version)))
+  after.receipts.put(("inn", "second"), receipt_at(2))
   make_edit(edit after)
 
   var saved = State { ledger: before }, tx = saved_state.fake_tx("ann", Moment.epoch())
@@ -64,6 +72,14 @@ test "a past version never changes, and a receipt is kept" {
   expect broken_rule(:regional_manager, 1, book => book.catalogs.put(("inn", 1), Catalog())) == rule
   expect broken_rule(:regional_manager, 1, book => book.receipts.remove(("inn", "first"))) == rule
   expect broken_rule(:regional_manager, 1, book => book.versions.put("inn", 0)) == rule
+}
+
+test "an edit's id paints at most once" {
+  rule = "an edit's id paints at most once"
+  (first, second) = (Cause.paint("first", instruction(1)), Cause.paint("second", instruction(1)))
+  expect broken_rule(:revenue_manager, 1, book => record(edit book, 2, first)) == rule
+  expect broken_rule(:revenue_manager, 1, book => record(edit book, 3, second)) == rule
+  expect broken_rule(:revenue_manager, 1, book => book.receipts.remove(("inn", "second"))) == rule
 }
 
 test "neither a sales system nor another hotel's manager can paint" {

@@ -11,6 +11,10 @@ pub inline fn Ledger.keeps_history(self, before: Ledger) -> Bool {
     (hotel, _, _) => before.version_of(hotel) < @version_of(hotel),
   )
     and events.all_old_rows(before.events, _ => false)
+    and events.all_changes(
+      before.events,
+      ((hotel, version), _, _) => @is_new(before, hotel, version),
+    )
     and receipts.all_old_rows(before.receipts, _ => false)
     and nights.all_changes(
       before.nights,
@@ -20,6 +24,17 @@ pub inline fn Ledger.keeps_history(self, before: Ledger) -> Bool {
       before.catalogs,
       ((hotel, version), _, _) => @is_new(before, hotel, version),
     )
+}
+
+// A version that paints has to be the one that first gives its id a receipt. Receipts are kept for
+// good, so no id has two such versions.
+pub inline fn Ledger.paints_once(self, before: Ledger) -> Bool {
+  @events.all_changes(before.events, ((hotel, version), _, event) => {
+    some(:paint(id, _)) = event?.cause else return true
+    not before.receipts.has((hotel, id))
+      and @receipts.get((hotel, id)) is some(receipt)
+      and receipt.version == version
+  })
 }
 
 // Each night or catalog that's saved takes a new version, so this covers those too.

@@ -35,6 +35,9 @@ pub State is saved_state.Stored {
     kept_history = tx.keeps_rule("a past version never changes", book.keeps_history(earlier))
     proved require kept_history
 
+    kept_once = tx.keeps_rule("an edit's id paints at most once", book.paints_once(earlier))
+    proved require kept_once
+
     by_manager = book.is_by_manager(earlier, hotel => before.staff.get((hotel, member)))
     kept_by_manager = tx.keeps_rule("only a hotel's managers change its rates", by_manager)
     proved require kept_by_manager
