@@ -13,6 +13,7 @@ pub data Night { cells: Map<Text, Cell> = Map(), floors: Map<Text, Cell> = Map()
 
 // With no amount, this removes the rooms' floors.
 pub fn Night.set_floors(edit self, rooms: [Code], amount: Amount?, version: Int) {
+  claim identical(@cells, old @cells)
   claim every room in rooms { @floors.get(room)?.amount == amount }
   claim every room: Text {
     @floors.get(room) == (old @floors).get(room) or any named in rooms { named == room }
@@ -89,11 +90,12 @@ pub fn Night.merge(
   claim if succeeds {
     result.size == rooms.size and every i in 0..rooms.size {
       is_right(result[i], change, seen.cells.get(rooms[i]), (old @cells).get(rooms[i]))
-        and is_written(result[i], @cells.get(rooms[i]), version)
+        and is_carried_out(result[i], (old @cells).get(rooms[i]), @cells.get(rooms[i]), version)
     }
   }
 
-  // It's refused only for an amount that's out of range.
+  // It's refused only for an amount that's out of range, and then changes nothing.
+  claim if fails { identical(self, old self) }
   claim if fails {
     any room in rooms {
       change.applied_to(seen.cells.get(room)?.amount) is some(meant)
@@ -111,6 +113,12 @@ pub fn Night.merge(
   }
 
   for at, room in rooms {
+    invariant every i in 0..rooms.size {
+      if i < at or outcomes[i] is not :applied(_) {
+        is_carried_out(outcomes[i], (old @cells).get(rooms[i]), @cells.get(rooms[i]), version)
+      }
+    }
+
     if outcomes[at] is :applied(amount) { @cells[room] = Cell { amount, version } }
   }
 
@@ -126,6 +134,9 @@ spec fn is_right(outcome: Outcome, change: Change, seen: Cell?, current: Cell?) 
   }
 }
 
-spec fn is_written(outcome: Outcome, cell: Cell?, version: Int) -> Bool {
-  if outcome is :applied(amount) { cell == some(Cell { amount, version }) } else { true }
+spec fn is_carried_out(outcome: Outcome, before: Cell?, after: Cell?, version: Int) -> Bool {
+  match outcome {
+    :applied(amount) => after == some(Cell { amount, version })
+    :held(_) | :unpriced => after == before
+  }
 }
