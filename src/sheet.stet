@@ -2,8 +2,8 @@
 // can lag behind its cell, its plan or its floor.
 import ./catalog { Catalog }
 import ./grid { Night }
-import ./money { Money }
-import ./pricing { Breakdown }
+import ./money { Amount, Money }
+import ./pricing { Breakdown, Plan, Supplement }
 
 // What's sold: a room under a plan.
 pub data Rate { room: Text, plan: Text }
@@ -11,10 +11,10 @@ pub data Rate { room: Text, plan: Text }
 // Returns none if there's no such rate, or the cell that it derives from hasn't been painted.
 pub fn quote(defined: Catalog, night: Night, rate: Rate) -> Breakdown? {
   claim if result is some(parts) { clears_floor(night, rate, parts.price) }
-  claim (result is not none)
-    == (defined.plans.has(rate.plan)
-      and defined.rooms.has(rate.room)
-      and night.cells.has(defined.painted_room(rate.room)))
+  claim (result is not none) == (ingredients(defined, night, rate) is not none)
+  claim if result is some(parts) and ingredients(defined, night, rate) is some(given) {
+    parts == pricing.derive(given.painted, given.supplement, given.plan, given.floor)
+  }
 
   room = try defined.rooms.get(rate.room)
   plan = try defined.plans.get(rate.plan)
@@ -25,15 +25,48 @@ pub fn quote(defined: Catalog, night: Night, rate: Rate) -> Breakdown? {
 pub fn prices(defined: Catalog, night: Night) -> Map<Rate, Money> {
   claim every rate, price in result { clears_floor(night, rate, price) }
 
+  // The price that's fetched is the price that's explained, and no rate is left out.
+  claim every rate: Rate { result.get(rate) == quote(defined, night, rate)?.price }
+
   var found = Map<Rate, Money>()
   for room, _ in defined.rooms {
+    invariant every rate: Rate {
+      found.get(rate)
+        == if _rest.has(rate.room) { none } else { quote(defined, night, rate)?.price }
+    }
+
+    spec earlier = found
     for plan, _ in defined.plans {
+      invariant every each: Rate {
+        found.get(each)
+          == if each.room == room and not _rest.has(each.plan) {
+            quote(defined, night, each)?.price
+          } else {
+            earlier.get(each)
+          }
+      }
+
       rate = Rate { room, plan }
       if quote(defined, night, rate) is some(parts) { found[rate] = parts.price }
     }
   }
 
   found
+}
+
+spec data Ingredients { painted: Amount, supplement: Supplement, plan: Plan, floor: Amount? }
+
+// What a rate's price has to be made from. This doesn't call `painted_room`, or a slip there would
+// change the claims too.
+spec fn ingredients(defined: Catalog, night: Night, rate: Rate) -> Ingredients? {
+  room = try defined.rooms.get(rate.room)
+  cell = if room.base is some(base) { night.cells.get(base) } else { night.cells.get(rate.room) }
+  Ingredients {
+    painted: (try cell).amount,
+    supplement: room.supplement,
+    plan: try defined.plans.get(rate.plan),
+    floor: night.floors.get(rate.room)?.amount,
+  }
 }
 
 spec fn clears_floor(night: Night, rate: Rate, price: Money) -> Bool {
