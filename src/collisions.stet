@@ -56,8 +56,8 @@ fn show(caller: SignedIn<Text>, request: Request, hotel: Str, id: Code) -> Choic
       seen = state.ledger.night(pass, date, collision.instruction.base_version)
       night = state.ledger.night(pass, date, version)
       for room in rooms {
-        proposed = proposal(collision, seen, room)
-        cells.push(Choice { room, night: date, current: held_cell(night, room), proposed })
+        proposed = seen.proposal(room, collision.instruction.change)
+        cells.push(Choice { room, night: date, current: night.held_cell(room), proposed })
       }
     }
 
@@ -96,18 +96,11 @@ fn settle(edit book: Ledger, pass: Pass, now: Moment, id: Code, settlement: Sett
 
     seen = book.night(pass, date, collision.instruction.base_version)
     var night = book.night(pass, date, version)
-    for room in rooms {
-      if held_cell(night, room).version > settlement.base_version {
-        fail error.conflict("A cell has changed since base_version. Look again.", code: "stale")
-      }
-
-      amount = match settlement.decision {
-        :keep => continue
-        :accept => proposal(collision, seen, room)
-        :set(other) => other
-      }
-
-      night.cells[room] = Cell { amount, version }
+    night.settle(
+      seen, rooms, collision.instruction.change, settlement.decision, settlement.base_version,
+      version,
+    ) catch _ {
+      fail error.conflict("A cell has changed since base_version. Look again.", code: "stale")
     }
 
     if settlement.decision is not :keep { book.save_night(pass, date, night) }
@@ -126,16 +119,4 @@ fn rooms_by_night(spots: [Spot]) -> Map<Date, List<Text>> {
   }
 
   rooms
-}
-
-fn held_cell(night: Night, room: Str) -> Cell {
-  night.cells.get(room) else panic("a cell is only held if another edit has painted it")
-}
-
-// The amount that the held edit's author meant, given the night as they had `seen` it.
-fn proposal(collision: Collision, seen: Night, room: Str) -> Amount {
-  meant = collision.instruction.change.applied_to(seen.cells.get(room)?.amount)
-    else panic("an unpriced cell is never held")
-
-  Amount.of(meant) else panic("an edit that's out of range is never saved")
 }

@@ -7,7 +7,7 @@ import server/verbs { Verbs }
 import ./access { Pass }
 import ./catalog { Code }
 import ./grid { Cell, Change }
-import ./ledger { Decision, Ledger, Version }
+import ./ledger { Ledger, Version }
 import ./money { Amount }
 import ./pricing { Breakdown, Plan }
 import ./sheet { Rate }
@@ -31,7 +31,7 @@ data Entry {
   edit_id: Text,
   base_version: Int,
   change: Change,
-  decision: Decision?,
+  decision: grid.Decision?,
 }
 
 data FloorView { amount: Amount, version: Int, author: Text, at: Moment }

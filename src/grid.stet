@@ -140,3 +140,74 @@ spec fn is_carried_out(outcome: Outcome, before: Cell?, after: Cell?, version: I
     :held(_) | :unpriced => after == before
   }
 }
+
+// Keeps the grid's amount, accepts the held edit's, or sets a third.
+pub type Decision = keep | accept | set(Amount)
+
+pub data Stale {}
+
+// Settles `rooms`, where a `change` that was made against `seen` is held. `base_version` is the
+// grid that the regional manager saw.
+pub fn Night.settle(
+  edit self,
+  seen: Night,
+  rooms: [Text],
+  change: Change,
+  decision: Decision,
+  base_version: Int,
+  version: Int,
+) {
+  // Only the chosen cells change.
+  claim identical(@floors, old @floors)
+  claim every room: Text {
+    rooms.has(room) or @cells.get(room) == (old @cells).get(room)
+  }
+
+  // Each gets the amount that was decided.
+  claim if succeeds {
+    every room in rooms {
+      @cells.get(room) is some(cell) and match decision {
+        :keep => (old @cells).get(room) == some(cell)
+        :accept => cell.version == version and is_meant(cell.amount, change, seen.cells.get(room))
+        :set(amount) => cell == Cell { amount, version }
+      }
+    }
+  }
+
+  // It's refused just if one of them is newer than the manager saw, and then changes nothing.
+  claim fails == any room in rooms {
+    (old @cells).get(room) is some(cell) and cell.version > base_version
+  }
+
+  claim if fails { identical(self, old self) }
+
+  for room in rooms {
+    if @held_cell(room).version > base_version { fail Stale {} }
+  }
+
+  for room in rooms {
+    amount = match decision {
+      :keep => return
+      :accept => seen.proposal(room, change)
+      :set(other) => other
+    }
+
+    @cells[room] = Cell { amount, version }
+  }
+}
+
+pub fn Night.held_cell(self, room: Str) -> Cell {
+  @cells.get(room) else panic("a cell is only held if another edit has painted it")
+}
+
+// The amount that a held edit's author meant, if this is the night as they saw it.
+pub fn Night.proposal(self, room: Str, change: Change) -> Amount {
+  claim is_meant(result, change, @cells.get(room))
+
+  meant = change.applied_to(@cells.get(room)?.amount) else panic("an unpriced cell is never held")
+  Amount.of(meant) else panic("an edit that's out of range is never saved")
+}
+
+spec fn is_meant(amount: Amount, change: Change, seen: Cell?) -> Bool {
+  change.applied_to(seen?.amount) is some(meant) and amount == meant
+}

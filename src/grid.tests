@@ -25,3 +25,30 @@ test "a change that goes out of range is refused" {
   expect night.merge(painted(), ["double"], change, 2) fails OutOfRange {}
   expect night == painted()
 }
+
+fn disputed() -> Night {
+  var night = painted()
+  _ = night.merge(painted(), ["double", "twin"], :set(300), 2)
+  night
+}
+
+test "a settlement gives the chosen room what was decided, and leaves the other" {
+  (decision, amount, version) =
+    each((Decision.keep, 300, 2), (Decision.accept, 110, 4), (Decision.set(330), 330, 4))
+  var night = disputed()
+  night.settle(painted(), ["twin"], :percent(10), decision, base_version: 2, version: 4)
+  expect night.cells["twin"].amount.units == amount * 100 and night.cells["twin"].version == version
+  expect night.cells["double"] == disputed().cells["double"]
+}
+
+test "even keeping a cell is refused if the manager hasn't seen it" {
+  var night = disputed()
+  expect night.settle(
+    painted(),
+    ["twin"],
+    :percent(10),
+    :keep,
+    base_version: 1,
+    version: 4,
+  ) fails Stale {}
+}

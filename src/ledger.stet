@@ -14,7 +14,6 @@ import server/store { OnDisk, Table }
 import ./access { Pass, Role }
 import ./catalog { Catalog, Code }
 import ./grid { Change, Night }
-import ./money { Amount }
 import ./selection { Selection, Spot }
 
 // A new hotel is at version 0.
@@ -39,11 +38,8 @@ pub data Collision { id: Code, version: Version, instruction: Instruction, held:
 
 pub fn Collision.spots(self) -> List<Spot> { @held.flat_map(range => range.spots()) }
 
-// Keeps the grid's amount, accepts the held edit's, or sets a third.
-pub type Decision = keep | accept | set(Amount)
-
 // With no `cells`, it covers the whole collision.
-pub data Settlement { base_version: Version, cells: Selection? = none, decision: Decision }
+pub data Settlement { base_version: Version, cells: Selection? = none, decision: grid.Decision }
 pub Settlement is Json
 
 pub fn Settlement.covers(self, spot: Spot) -> Bool {
