@@ -81,10 +81,19 @@ fn post_settlement(
 }
 
 fn settle(edit book: Ledger, pass: Pass, now: Moment, id: Code, settlement: Settlement) -> Settled {
+  // The held cells that it names are settled, and the rest stay held. The reply lists both.
+  claim if succeeds {
+    every spot: Spot {
+      was_held = (old book).holds(pass, id, spot)
+      book.holds(pass, id, spot) == (was_held and not settlement.includes(spot))
+        and selection.any_includes(result.held, spot) == book.holds(pass, id, spot)
+        and selection.any_includes(result.settled, spot) == (was_held and settlement.includes(spot))
+    }
+  }
+
   collision = error.found(book.collision(pass, id))
   book.check_version(pass, settlement.base_version)
-  spots = collision.spots()
-  chosen = spots.filter(spot => settlement.covers(spot))
+  (chosen, rest) = split(collision.spots(), settlement)
   if chosen.is_empty() {
     fail error.conflict("None of those cells is held.", code: "not_held")
   }
@@ -107,16 +116,38 @@ fn settle(edit book: Ledger, pass: Pass, now: Moment, id: Code, settlement: Sett
   }
 
   whole = collision.instruction.cells
-  held = whole.ranges_of(spots.filter(spot => not settlement.covers(spot)))
+  held = whole.ranges_of(rest)
   book.save_collision(pass, Collision { ..collision, held })
   Settled { version, settled: whole.ranges_of(chosen), held }
 }
 
+// The spots that a settlement covers, and the rest.
+fn split(spots: [Spot], settlement: Settlement) -> (List<Spot>, List<Spot>) {
+  claim every spot: Spot {
+    result.0.has(spot) == (spots.has(spot) and settlement.includes(spot))
+  }
+
+  claim every spot: Spot {
+    result.1.has(spot) == (spots.has(spot) and not settlement.includes(spot))
+  }
+
+  (spots.filter(spot => settlement.covers(spot)), spots.filter(spot => not settlement.covers(spot)))
+}
+
 fn rooms_by_night(spots: [Spot]) -> Map<Date, List<Text>> {
+  claim every spot: Spot { has_spot(result, spot) == spots.has(spot) }
+
+  in_order = spots.sorted_by(each => each.night)
   var rooms = Map<Date, List<Text>>()
-  for spot in spots.sorted_by(each => each.night) {
+  for done, spot in in_order {
+    invariant every each: Spot { has_spot(rooms, each) == in_order[..done].has(each) }
+
     rooms.get_or_insert(spot.night, []).push(spot.room)
   }
 
   rooms
+}
+
+spec fn has_spot(rooms: Map<Date, List<Text>>, spot: Spot) -> Bool {
+  rooms.get(spot.night) is some(listed) and listed.has(spot.room)
 }

@@ -36,15 +36,38 @@ pub Receipt is Json
 // The part of an edit that's still held back.
 pub data Collision { id: Code, version: Version, instruction: Instruction, held: List<Selection> }
 
-pub fn Collision.spots(self) -> List<Spot> { @held.flat_map(range => range.spots()) }
+pub spec fn Collision.holds(self, spot: Spot) -> Bool {
+  @instruction.cells.includes(spot) and selection.any_includes(@held, spot)
+}
+
+pub fn Collision.spots(self) -> List<Spot> {
+  claim every spot: Spot { result.has(spot) == selection.any_includes(@held, spot) }
+
+  var found = List<Spot>()
+  for done, range in @held {
+    invariant every spot: Spot {
+      found.has(spot) == selection.any_includes(@held[..done], spot)
+    }
+
+    found.append(range.spots())
+  }
+
+  found
+}
 
 // With no `cells`, it covers the whole collision.
 pub data Settlement { base_version: Version, cells: Selection? = none, decision: grid.Decision }
 pub Settlement is Json
 
 pub fn Settlement.covers(self, spot: Spot) -> Bool {
+  claim result == @includes(spot)
+
   cells = @cells else return true
   cells.has(spot)
+}
+
+pub spec fn Settlement.includes(self, spot: Spot) -> Bool {
+  if @cells is some(named) { named.includes(spot) } else { true }
 }
 
 // Each Code is an edit's id.
@@ -157,7 +180,18 @@ pub fn Ledger.save_receipt(edit self, pass: Pass, id: Code, take receipt: Receip
 
 pub fn Ledger.collision(self, pass: Pass, id: Code) -> Collision? {
   receipt = try @receipt(pass, id)
-  @collisions.get((pass.hotel, receipt.version))
+  found = try @collisions.get((pass.hotel, receipt.version))
+  if found.id != id or found.version != receipt.version {
+    panic("a collision is kept under its edit's version")
+  }
+
+  found
+}
+
+pub spec fn Ledger.holds(self, pass: Pass, id: Code, spot: Spot) -> Bool {
+  @receipts.row((pass.hotel, id)) is some(receipt)
+    and @collisions.row((pass.hotel, receipt.version)) is some(collision)
+    and collision.holds(spot)
 }
 
 // The open collisions, oldest first.
