@@ -60,6 +60,12 @@ fn repaint(edit book: Ledger) {
   book.nights.put(("inn", date, 2), Night { cells: twin_at(2) })
 }
 
+// Removes the collision of the edit "first", as a settlement of the edit `id`.
+fn close_collision(edit book: Ledger, id: Code) {
+  record(edit book, 2, :settlement(id, Settlement { base_version: 1, decision: :keep }))
+  book.collisions.remove(("inn", 1))
+}
+
 test "nobody overwrites a cell that they haven't seen" {
   expect broken_rule(:revenue_manager, 1, repaint) is none
   expect broken_rule(:regional_manager, 0, repaint)
@@ -82,6 +88,15 @@ test "an edit's id paints at most once" {
   expect broken_rule(:revenue_manager, 1, book => book.receipts.remove(("inn", "second"))) == rule
 }
 
+test "a cell is held until it's settled" {
+  rule = "a cell is held until it's settled"
+  unsaved = Receipt { ..receipt_at(2), held: [instruction(1).cells] }
+  expect broken_rule(:regional_manager, 1, book => book.receipts.put(("inn", "second"), unsaved))
+    == rule
+  expect broken_rule(:regional_manager, 1, book => book.collisions.remove(("inn", 1))) == rule
+  expect broken_rule(:regional_manager, 1, book => close_collision(edit book, "another")) == rule
+}
+
 test "neither a sales system nor another hotel's manager can paint" {
   role: Role? = each(some(Role.sales), none)
   expect broken_rule(role, 1, repaint) == "only a hotel's managers change its rates"
@@ -91,7 +106,7 @@ test "only a regional manager settles, sets floors and defines rates" {
   role = each(Role.all)
   may = role == :regional_manager
   floored = Night { cells: twin_at(1), floors: twin_at(2) }
-  expect (broken_rule(role, 1, book => book.collisions.remove(("inn", 1))) is none) == may
+  expect (broken_rule(role, 1, book => close_collision(edit book, "first")) is none) == may
   expect (broken_rule(role, 1, book => book.nights.put(("inn", date, 2), floored)) is none) == may
   expect (broken_rule(role, 1, book => book.catalogs.put(("inn", 2), Catalog())) is none) == may
 }

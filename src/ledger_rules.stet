@@ -37,6 +37,24 @@ pub inline fn Ledger.paints_once(self, before: Ledger) -> Bool {
   })
 }
 
+// What a new receipt reports as held is saved as a collision, and only a settlement of that edit
+// changes it afterward.
+pub inline fn Ledger.holds_until_settled(self, before: Ledger) -> Bool {
+  is_saved = @receipts.all_changes(before.receipts, ((hotel, _), _, saved) => {
+    receipt = saved else return true
+    receipt.held.is_empty()
+      or (@collisions.get((hotel, receipt.version)) is some(opened) and opened.held == receipt.held)
+  })
+
+  is_saved and @collisions.all_changes(before.collisions, ((hotel, _), earlier, _) => {
+    collision = earlier else return true
+    latest = @version_of(hotel)
+    @is_new(before, hotel, latest)
+      and @events.get((hotel, latest))?.cause is some(:settlement(id, _))
+      and id == collision.id
+  })
+}
+
 // Each night or catalog that's saved takes a new version, so this covers those too.
 pub inline fn Ledger.is_by_manager(self, before: Ledger, role_at: fn(Str) -> Role?) -> Bool {
   @versions.all_changes(

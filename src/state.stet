@@ -38,6 +38,10 @@ pub State is saved_state.Stored {
     kept_once = tx.keeps_rule("an edit's id paints at most once", book.paints_once(earlier))
     proved require kept_once
 
+    kept_held =
+      tx.keeps_rule("a cell is held until it's settled", book.holds_until_settled(earlier))
+    proved require kept_held
+
     by_manager = book.is_by_manager(earlier, hotel => before.staff.get((hotel, member)))
     kept_by_manager = tx.keeps_rule("only a hotel's managers change its rates", by_manager)
     proved require kept_by_manager
