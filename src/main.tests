@@ -1,8 +1,8 @@
 // Tests of the whole server, on a simulated network, disk and clock.
 import json { Json }
 import time { Date }
-import server/scenarios { kill, start }
-import ./model { Model, Place, Sold, Step, last_day }
+import server/scenarios { Reply, kill, start }
+import ./model { Model, Place, Sold, Step, Verdict, last_day }
 import ./scenes { TestHotel, furnished_hotel, june, object, with_server }
 
 type Day = Int where 1 <= it <= last_day
@@ -45,10 +45,16 @@ table change_for(step: Step) -> Str {
   :down_7_5_percent => `{"percent":-7.5}`
 }
 
+table decision_for(verdict: Verdict) -> Str {
+  :keep       => `"keep"`
+  :accept     => `"accept"`
+  :set_123_45 => `{"set":123.45}`
+}
+
 // `behind` is how many versions old the grid is that the manager sees.
 type Action =
   | paint(behind: Few, block: Block, step: Step)
-  | settle(behind: Few, block: Block, accepts: Bool)
+  | settle(collision: Few, behind: Few, block: Block?, verdict: Verdict)
   | floor(room: Few, through: Day, is_set: Bool)
   | supplement(Few)
   | toggle_saver
@@ -60,39 +66,83 @@ type Actions = List<(Action, Bool)> where it.size <= 16
 
 type Usd = Decimal(2)
 data Range { rooms: List<Text>, from: Date, through: Date, weekdays: List<Text>? }
+
+data Receipt is Json {
+  version: Int,
+  applied: List<Range>,
+  held: List<Range>,
+  unpriced: List<Range>,
+}
+
+data Settled is Json { version: Int, settled: List<Range>, held: List<Range> }
 data Listed { id: Text, held: List<Range> }
 data Collisions is Json { version: Int, collisions: List<Listed> }
 data Price { night: Date, room: Text, plan: Text, price: Usd? }
 data Prices is Json { prices: List<Price> }
 
+// These are in order, and a place that's in two ranges comes twice.
+fn places_of(ranges: [Range]) -> List<Place> {
+  places = ranges.flat_map(range => {
+    rooms = range.rooms.map(room => room[..])
+    places_in(rooms, range.from.day, range.through.day, range.weekdays is not none)
+  })
+
+  places.sorted()
+}
+
+data Edit { id: Text, base: Int, block: Block, step: Step }
+
 // The server beside its model, with the edits that were sent and what the sales system has.
 data Pair {
   hotel: TestHotel,
   model: Model = Model {},
-  sent: List<(Int, Block, Step)> = [],
+  sent: List<(Edit, Text)> = [],  // each with its first reply
+  collided: List<Text> = [],
   synced: Map<Sold, Int> = Map(),
   synced_version: Int = 0,
 }
 
-fn Pair.send_edit(self, number: Int) -> Int {
-  (base, block, step) = @sent[number]
-  @hotel.paint(@hotel.ann, "edit{number}", base, block.cells(), change_for(step)).status()
+fn Pair.send(self, sent: Edit) -> Reply {
+  @hotel.paint(@hotel.ann, sent.id, sent.base, sent.block.cells(), change_for(sent.step))
+}
+
+fn Pair.paint(edit self, new: Edit) {
+  reply = @send(new)
+  fates = @model.paint(new.id, new.base, new.block.places(), new.step)
+  expect reply.status() == 201
+  receipt = json.decode<Receipt>(reply.body)
+  expect receipt.version == @model.version()
+  expect places_of(receipt.applied) == fates.applied
+  expect places_of(receipt.held) == fates.held
+  expect places_of(receipt.unpriced) == fates.unpriced
+  @sent.push((new, reply.body))
+  if not fates.held.is_empty() { @collided.push(new.id) }
+}
+
+fn Pair.settle(edit self, id: Str, base: Int, block: Block?, verdict: Verdict) {
+  cells = block.map(named => named.cells()) else "null"
+  reply = @hotel.settle(id, base, decision_for(verdict), cells)
+  match @model.settle(id, base, block.map(named => named.places()), verdict) {
+    :no_collision => expect reply.status() == 404
+    :not_held => expect reply.status() == 409 and reply.text_at("error") == "not_held"
+    :stale => expect reply.status() == 409 and reply.text_at("error") == "stale"
+    :settled(places) => {
+      expect reply.status() == 200
+      outcome = json.decode<Settled>(reply.body)
+      expect outcome.version == @model.version()
+      expect places_of(outcome.settled) == places
+      expect places_of(outcome.held) == @model.held_by(id)
+    }
+  }
 }
 
 fn Pair.act(edit self, action: Action) {
   match action {
     :paint(behind, block, step) => {
-      (number, base) = (@sent.size, @model.version() - behind)
-      @sent.push((base, block, step))
-      expect @send_edit(number) == 201
-      @model.paint("edit{number}", base, block.places(), step)
+      @paint(Edit { id: "edit{@sent.size}", base: @model.version() - behind, block, step })
     }
-    :settle(behind, block, accepts) => {
-      (id, _) = @model.held.keys().last() else return
-      base = @model.version() - behind
-      reply = @hotel.settle(id, base, if accepts { `"accept"` } else { `"keep"` }, block.cells())
-      is_settled = @model.settle(id, base, block.places(), accepts)
-      expect reply.status() == if is_settled { 200 } else { 409 }
+    :settle(number, behind, block, verdict) => {
+      @settle(@collided[number % @collided.size], @model.version() - behind, block, verdict)
     }
     :floor(number, through, is_set) => {
       room = model.all_rooms[number % 3]
@@ -118,7 +168,10 @@ fn Pair.act(edit self, action: Action) {
       @model.has_saver = not @model.has_saver
       @model.next_version([])
     }
-    :retry_edits => for number in 0..@sent.size { expect @send_edit(number) == 200 }
+    :retry_edits => for (earlier, first_reply) in @sent {
+      retry = @send(earlier)
+      expect retry.status() == 200 and retry.body == first_reply
+    }
     :crash => {
       kill()
       start([])
@@ -130,15 +183,7 @@ fn Pair.compare_collisions(self) {
   listed = json.decode<Collisions>(@hotel.ann.get("{@hotel.path}/collisions").body)
   var held = List<(Text, Place)>()
   for collision in listed.collisions {
-    for range in collision.held {
-      places = places_in(
-        range.rooms.map(room => room[..]),
-        range.from.day,
-        range.through.day,
-        range.weekdays is not none,
-      )
-      for place in places { held.push((collision.id, place)) }
-    }
+    for place in places_of(collision.held) { held.push((collision.id, place)) }
   }
 
   expect listed.version == @model.version()
@@ -161,14 +206,14 @@ fn Pair.fetch_changes(edit self) {
   expect @synced == @model.prices()
 }
 
-test "the server agrees with a plain model" (actions: Actions) with scenarios {
-  set_time_limit(120s)
+const week = Block { rooms: :both, one_end: 1, other_end: 7, is_some_days: false }
+
+fn compare(actions: [(Action, Bool)]) {
   with_server(() => {
     var pair = Pair { hotel: furnished_hotel() }
     for _ in 0..5 { pair.model.next_version([]) }
 
     // Start with a collision, and a day that has no price.
-    week = Block { rooms: :both, one_end: 1, other_end: 7, is_some_days: false }
     pair.act(:paint(0, week, :set_99_99))
     pair.act(:paint(0, Block { ..week, is_some_days: true }, :set_150))
     pair.act(:paint(1, week, :up_10_percent))
@@ -181,4 +226,26 @@ test "the server agrees with a plain model" (actions: Actions) with scenarios {
 
     pair.fetch_changes()
   })
+}
+
+test "the server agrees with a plain model" (actions: Actions) with scenarios {
+  set_time_limit(120s)
+  compare(actions)
+}
+
+test "they agree on two collisions that share cells, however those are settled" with scenarios {
+  verdict = each(Verdict.all)
+  part = Block { ..week, rooms: :twin, other_end: 4 }
+  actions: List<Action> = [
+    :paint(2, Block { ..week, one_end: 4, other_end: 8 }, :add_3_33),
+    :settle(0, 0, part, verdict),
+    :settle(0, 0, part, verdict),
+    :settle(1, 1, part, :accept),
+    :settle(1, 0, none, verdict),
+    :settle(1, 0, none, verdict),
+    :settle(0, 0, none, :accept),
+    :retry_edits,
+  ]
+
+  compare(actions.map(action => (action, true)))
 }

@@ -8,6 +8,12 @@ pub type Place = (Text, Int)       // a room and a day
 pub type Sold = (Text, Int, Text)  // a room, a day and a plan
 
 pub type Step = set_150 | set_99_99 | add_3_33 | up_10_percent | down_7_5_percent
+pub type Verdict = keep | accept | set_123_45
+
+// What became of the places that an edit named.
+pub data Fates { applied: List<Place> = [], held: List<Place> = [], unpriced: List<Place> = [] }
+
+pub type Ruling = settled(List<Place>) | no_collision | not_held | stale
 
 pub data Model {
   // The painted cents at each version, and the places that each version touched.
@@ -33,37 +39,67 @@ fn Model.is_touched_since(self, base: Int, place: Place) -> Bool {
   @touched[base + 1..].any(places => places.has(place))
 }
 
-pub fn Model.paint(edit self, id: Str, base: Int, places: [Place], step: Step) {
-  var writes = List<(Place, Int)>()
-  for place in places {
-    seen = @grids[base].get(place)
-    cents = match step {
-      :set_150 => 15_000
-      :set_99_99 => 9_999
-      :add_3_33 => (seen else continue) + 333
-      :up_10_percent => ((seen else continue) * 11 + 5) / 10
-      :down_7_5_percent => ((seen else continue) * 37 + 20) / 40
+fn meant(step: Step, seen: Int?) -> Int? {
+  match step {
+    :set_150 => 15_000
+    :set_99_99 => 9_999
+    :add_3_33 => (try seen) + 333
+    :up_10_percent => ((try seen) * 11 + 5) / 10
+    :down_7_5_percent => ((try seen) * 37 + 20) / 40
+  }
+}
+
+pub fn Model.paint(edit self, id: Str, base: Int, places: [Place], step: Step) -> Fates {
+  var writes = List<(Place, Int)>(), fates = Fates {}
+  for place in places.sorted() {
+    cents = meant(step, @grids[base].get(place)) else {
+      fates.unpriced.push(place)
+      continue
     }
 
     if @is_touched_since(base, place) {
       @held[(id, place)] = cents
+      fates.held.push(place)
     } else {
       writes.push((place, cents))
+      fates.applied.push(place)
     }
   }
 
   @next_version(writes)
+  fates
 }
 
-// Returns false if the settlement is refused.
-pub fn Model.settle(edit self, id: Str, base: Int, places: [Place], accepts: Bool) -> Bool {
-  var chosen = List<(Place, Int)>()
-  for place in places { chosen.push((place, @held.get((id, place)) else continue)) }
-  if chosen.is_empty() or chosen.any(each => @is_touched_since(base, each.0)) { return false }
-  @held.retain((key, _) => key.0 != id or not places.has(key.1))
-  if not accepts { chosen.clear() }
-  @next_version(chosen)
-  true
+pub fn Model.held_by(self, id: Str) -> List<Place> {
+  @held.keys().filter(key => key.0 == id).map(key => key.1).sorted()
+}
+
+// With no `places`, this settles all that the edit has held.
+pub fn Model.settle(
+  edit self,
+  id: Str,
+  base: Int,
+  places: List<Place>?,
+  verdict: Verdict,
+) -> Ruling {
+  var chosen = @held_by(id)
+  if chosen.is_empty() { return :no_collision }
+  if places is some(named) { chosen.retain(place => named.has(place)) }
+  if chosen.is_empty() { return :not_held }
+  if chosen.any(place => @is_touched_since(base, place)) { return :stale }
+
+  var writes = List<(Place, Int)>()
+  for place in chosen {
+    wanted = @held.swap_remove((id, place)) else panic("each chosen place is held")
+    match verdict {
+      :keep => {}
+      :accept => writes.push((place, wanted))
+      :set_123_45 => writes.push((place, 12_345))
+    }
+  }
+
+  @next_version(writes)
+  :settled(chosen)
 }
 
 // The suite follows the double. "saver" takes an eighth off, and rounds down to 5.00.
