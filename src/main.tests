@@ -58,6 +58,7 @@ type Action =
   | floor(room: Few, through: Day, is_set: Bool)
   | supplement(Few)
   | toggle_saver
+  | look_back(behind: Few, day: Day)
   | retry_edits
   | crash
 
@@ -79,6 +80,21 @@ data Listed { id: Text, held: List<Range> }
 data Collisions is Json { version: Int, collisions: List<Listed> }
 data Price { night: Date, room: Text, plan: Text, price: Usd? }
 data Prices is Json { prices: List<Price> }
+data Painted { amount: Usd }
+data Choice { room: Text, night: Date, current: Painted, proposed: Usd }
+data Choices is Json { cells: List<Choice> }
+
+data Parts {
+  painted: Usd,
+  supplement: Usd,
+  discount: Usd,
+  rounding: Usd,
+  lift_to_floor: Usd,
+  price: Usd,
+}
+
+data Entry { version: Int, amount: Usd, edit_id: Text, decision: json.RawJson? }
+data Explanation is Json { breakdown: Parts, floor: Painted?, history: List<Entry> }
 
 // These are in order, and a place that's in two ranges comes twice.
 fn places_of(ranges: [Range]) -> List<Place> {
@@ -96,6 +112,7 @@ data Edit { id: Text, base: Int, block: Block, step: Step }
 data Pair {
   hotel: TestHotel,
   model: Model = Model {},
+  past: Map<Int, Model> = Map(),  // by version
   sent: List<(Edit, Text)> = [],  // each with its first reply
   collided: List<Text> = [],
   synced: Map<Sold, Int> = Map(),
@@ -168,6 +185,9 @@ fn Pair.act(edit self, action: Action) {
       @model.has_saver = not @model.has_saver
       @model.next_version([])
     }
+    :look_back(behind, day) => if @past.get(@model.version() - behind) is some(then) {
+      compare_explanations(@hotel, then, day)
+    }
     :retry_edits => for (earlier, first_reply) in @sent {
       retry = @send(earlier)
       expect retry.status() == 200 and retry.body == first_reply
@@ -177,6 +197,45 @@ fn Pair.act(edit self, action: Action) {
       start([])
     }
   }
+
+  @past[@model.version()] = @model
+}
+
+// Asks about each of a day's prices, as of the model's version.
+fn compare_explanations(hotel: TestHotel, then: Model, day: Int) {
+  for (room, _, plan) in model.rates_on(day) {
+    path = "{hotel.path}/prices/{scenes.in_june(day)}/{room}/{plan}"
+    reply = hotel.ann.get("{path}?version={then.version()}")
+    parts = then.parts((room, day, plan)) else {
+      expect reply.status() == 404
+      continue
+    }
+
+    why = json.decode<Explanation>(reply.body)
+    Parts { painted, supplement, discount, rounding, lift_to_floor, price } = why.breakdown
+    expect [painted, supplement, discount, rounding, lift_to_floor].map(part => part.units) == parts
+    expect price.units == parts.sum()
+    expect (why.floor?.amount.units else 0) == (then.floors.get((room, day)) else 0)
+
+    writes = why.history.map((Entry { version, amount, edit_id, decision }) => {
+      model.Write { version, cents: amount.units, edit_id, is_settlement: decision is not none }
+    })
+
+    expect writes == then.history(room, day).first_items(20)
+  }
+}
+
+fn Pair.compare_choices(self, id: Str) {
+  shown = json.decode<Choices>(@hotel.ann.get("{@hotel.path}/collisions/{id}").body)
+  var places = List<Place>()
+  for choice in shown.cells {
+    place: Place = (choice.room, choice.night.day)
+    expect choice.current.amount.units == @model.grids[@model.version()][place]
+    expect choice.proposed.units == @model.held[(id, place)]
+    places.push(place)
+  }
+
+  expect places.sorted() == @model.held_by(id)
 }
 
 fn Pair.compare_collisions(self) {
@@ -184,6 +243,7 @@ fn Pair.compare_collisions(self) {
   var held = List<(Text, Place)>()
   for collision in listed.collisions {
     for place in places_of(collision.held) { held.push((collision.id, place)) }
+    @compare_choices(collision.id)
   }
 
   expect listed.version == @model.version()
@@ -225,6 +285,7 @@ fn compare(actions: [(Action, Bool)]) {
     }
 
     pair.fetch_changes()
+    for day in 1..=last_day { compare_explanations(pair.hotel, pair.model, day) }
   })
 }
 
@@ -244,6 +305,8 @@ test "they agree on two collisions that share cells, however those are settled" 
     :settle(1, 0, none, verdict),
     :settle(1, 0, none, verdict),
     :settle(0, 0, none, :accept),
+    :floor(2, 4, true),
+    :look_back(2, 4),
     :retry_edits,
   ]
 

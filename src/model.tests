@@ -19,6 +19,8 @@ pub data Model {
   // The painted cents at each version, and the places that each version touched.
   grids: List<Map<Place, Int>> = [Map()],
   touched: List<List<Place>> = [[]],
+  // The edit that each version painted or settled, and whether it settled it.
+  edits: Map<Int, (Text, Bool)> = Map(),
   // The cents that each edit wanted in each place where it's still held.
   held: Map<(Text, Place), Int> = Map(),
   floors: Map<Place, Int> = Map(),
@@ -67,6 +69,7 @@ pub fn Model.paint(edit self, id: Str, base: Int, places: [Place], step: Step) -
   }
 
   @next_version(writes)
+  @edits[@version()] = (id, false)
   fates
 }
 
@@ -99,24 +102,57 @@ pub fn Model.settle(
   }
 
   @next_version(writes)
+  @edits[@version()] = (id, true)
   :settled(chosen)
 }
 
-// The suite follows the double. "saver" takes an eighth off, and rounds down to 5.00.
+// The suite follows the double.
+fn source_of(room: Str, day: Int) -> Place {
+  (if room == "suite" { "double" } else { room }, day)
+}
+
+// The painted amount, and what the supplement, discount, rounding and floor each add to it. "saver"
+// takes an eighth off, and rounds down to 5.00.
+pub fn Model.parts(self, sold: Sold) -> List<Int>? {
+  (room, day, plan) = sold
+  if plan == "saver" and not @has_saver { return none }
+  painted = try @grids[@version()].get(source_of(room, day))
+  full = if room == "suite" { painted + @supplement } else { painted }
+  discounted = if plan == "saver" { (full * 7 + 4) / 8 } else { full }
+  rounded = if plan == "saver" { discounted / 500 * 500 } else { discounted }
+  floor = @floors.get((room, day)) else 0
+  [painted, full - painted, discounted - full, rounded - discounted, max(floor - rounded, 0)]
+}
+
+pub fn rates_on(day: Int) -> List<Sold> {
+  var rates = List<Sold>()
+  for room in all_rooms {
+    for plan in ["flex", "saver"] { rates.push((room, day, plan)) }
+  }
+
+  rates
+}
+
 pub fn Model.prices(self) -> Map<Sold, Int> {
   var prices = Map<Sold, Int>()
-  for room in all_rooms {
-    for day in 1..=last_day {
-      place: Place = (if room == "suite" { "double" } else { room }, day)
-      painted = @grids[@version()].get(place) else continue
-      full = if room == "suite" { painted + @supplement } else { painted }
-      floor = @floors.get((room, day)) else 0
-      prices[(room, day, "flex")] = max(full, floor)
-      if @has_saver {
-        prices[(room, day, "saver")] = max((full * 7 + 4) / 8 / 500 * 500, floor)
-      }
-    }
+  for day in 1..=last_day {
+    for sold in rates_on(day) { prices[sold] = (@parts(sold) else continue).sum() }
   }
 
   prices
+}
+
+pub data Write { version: Int, cents: Int, edit_id: Text, is_settlement: Bool }
+
+// The writes that led to a room's price, newest first.
+pub fn Model.history(self, room: Str, day: Int) -> List<Write> {
+  place = source_of(room, day)
+  var writes = List<Write>()
+  for version, places in reverse @touched {
+    if not places.has(place) { continue }
+    (edit_id, is_settlement) = @edits[version]
+    writes.push(Write { version, cents: @grids[version][place], edit_id, is_settlement })
+  }
+
+  writes
 }
