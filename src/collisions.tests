@@ -1,6 +1,6 @@
 import tasks
-import server/scenarios
-import ./scenes { disputed_hotel, june, with_server }
+import server/scenarios { Reply, kill, start }
+import ./scenes { disputed_hotel, june, priced_hotel, with_server }
 
 test "a collision is listed as a range, and shown night by night" with scenarios {
   with_server(() => {
@@ -65,5 +65,72 @@ test "of two settlements at once, just one takes effect" with scenarios {
     )
     expect statuses.has(200) and statuses.has(404)
     expect hotel.amount("double", 12) == if statuses[0] == 200 { "300.00" } else { "110.00" }
+  })
+}
+
+fn ids_in(page: Reply) -> List<Text> {
+  List.filled_by(page.int_at("collisions.size"), i => page.text_at("collisions.{i}.id"))
+}
+
+test "the second page of collisions has the rest, even if the first has been settled"
+    with scenarios {
+  with_server(() => {
+    (hotel, other) = (priced_hotel(), disputed_hotel("inn"))
+    ids = List.filled_by(23, i => "late{i}")
+    for id in ids {
+      _ = hotel.paint(hotel.bo, id, 5, june(["twin"], 1, 1), `{"set":90}`)
+    }
+
+    first = hotel.ann.get("{hotel.path}/collisions")
+    expect ids_in(first) == ids[..20]
+    for id in ids[..20] { expect hotel.settle(id, 6, `"keep"`).status() == 200 }
+    query = "collisions?cursor={first.text_at("next")}"
+    second = hotel.ann.get("{hotel.path}/{query}")
+    expect ids_in(second) == ids[20..] and not second.contains("next")
+    expect not other.ann.get("{other.path}/{query}").contains("late2")
+  })
+}
+
+test "a settlement that's retried with its key gets the first reply, even after a crash"
+    with scenarios {
+  with_server(() => {
+    hotel = disputed_hotel()
+    keyed = hotel.with_key("settle-raise")
+    first = keyed.settle("raise", 8, `"accept"`)
+    _ = hotel.paint(hotel.ann, "later", 9, june(["double"], 12, 12), `{"set":400}`)
+    kill()
+    start([])
+    retry = keyed.settle("raise", 8, `"accept"`)
+    expect first.status() == 200 and retry.status() == 200 and retry.body == first.body
+    expect hotel.amount("double", 12) == "400.00" and hotel.version() == 10
+    expect keyed.settle("raise", 8, `"keep"`).text_at("error") == "key_reused"
+    expect hotel.settle("raise", 8, `"accept"`).status() == 404
+  })
+}
+
+test "whatever fails, a settlement that's sent several times with its key applies once"
+    with scenarios {
+  set_time_limit(120s)
+  with_server(() => {
+    hotel = disputed_hotel().with_key("settle-raise")
+    _ = simulate(() => tasks.map_index(2, _ => hotel.settle("raise", 8, `"accept"`)))
+    expect hotel.settle("raise", 8, `"accept"`).int_at("version") == 9
+    expect hotel.amount("double", 18) == "110.00" and hotel.version() == 9
+  })
+}
+
+test "a settlement and an edit at once don't overwrite each other" with scenarios {
+  with_server(() => {
+    hotel = disputed_hotel()
+    night = june(["double"], 18, 18)
+    replies = simulate(only: [], () => tasks.map_index(2, i => {
+      if i == 0 { return hotel.settle("raise", 8, `"accept"`) }
+      hotel.paint(hotel.ann, "finale", 8, night, `{"set":400}`)
+    }))
+
+    is_settled = replies[1].int_at("version") == 10
+    expect replies[0].status() == if is_settled { 200 } else { 409 }
+    expect replies[1].json_at(if is_settled { "held" } else { "applied" }) == "[{night}]"
+    expect hotel.amount("double", 18) == if is_settled { "110.00" } else { "400.00" }
   })
 }

@@ -71,3 +71,37 @@ test "a fetch from a version or a cursor that was never given out is refused" wi
     expect fetched(hotel, "from=2027-06-02&through=2027-06-01").status() == 400
   })
 }
+
+test "a sales system that's over a thousand versions behind gets just what changed" with scenarios {
+  set_time_limit(120s)
+  with_server(() => {
+    hotel = priced_hotel()
+    _ = hotel.paint(hotel.ann, "first", 6, june(["twin"], 1, 1), `{"add":1}`)
+    for _ in 0..max_events_read { _ = hotel.set_floors(june(["twin"], 15, 15), "1") }
+    _ = hotel.paint(hotel.ann, "last", 7, june(["twin"], 30, 30), `{"add":2}`)
+
+    (first, last) = ("2027-06-01 twin flex 101.00", "2027-06-30 twin flex 102.00")
+    expect fetched(hotel, "since=6").int_at("version") == 8 + max_events_read
+    expect lines(fetched(hotel, "since=6")) == [first, last]
+    expect lines(fetched(hotel, "since=6&through=2027-06-29")) == [first]
+    expect lines(fetched(hotel, "since=6&from=2027-06-02")) == [last]
+
+    // These are on either side of the limit.
+    expect lines(fetched(hotel, "since=7")) == [last]
+    expect lines(fetched(hotel, "since=8")) == [last]
+  })
+}
+
+test "an empty page leads on to the changes that come after it" with scenarios {
+  with_server(() => {
+    hotel = furnished_hotel()
+    years = `{"rooms":["twin"],"from":"2024-07-01","through":"2027-06-30"}`
+    _ = hotel.paint(hotel.ann, "years", 5, years, `{"set":100}`)
+    _ = hotel.paint(hotel.ann, "same", 6, years, `{"set":100}`)
+    _ = hotel.paint(hotel.ann, "nudge", 7, june(["twin"], 30, 30), `{"add":1}`)
+    first = fetched(hotel, "since=6")
+    second = fetched(hotel, "cursor={first.text_at("next")}")
+    expect lines(first).is_empty()
+    expect lines(second) == ["2027-06-30 twin flex 101.00"] and not second.contains("next")
+  })
+}

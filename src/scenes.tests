@@ -122,3 +122,10 @@ pub fn disputed_hotel(name: Str = "seaview") -> TestHotel {
 pub fn TestHotel.set_floors(self, cells: Str, amount: Str) -> Reply {
   @regional.post("{@path}/floors", object("'cells':{cells},'amount':{amount}"))
 }
+
+// The same hotel, whose regional manager sends this Idempotency-Key.
+pub fn TestHotel.with_key(self, key: Str) -> TestHotel {
+  TestHotel { ..self, regional: @regional.with_header("Idempotency-Key", key) }
+}
+
+pub fn TestHotel.version(self) -> Int { @ann.get("{@path}/rates").int_at("version") }
