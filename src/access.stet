@@ -53,3 +53,26 @@ fn admit_member(state: State, member: Str, hotel: Str, action: Action) -> Pass {
 
   Pass { hotel, member }
 }
+
+// Nothing calls this. It proves that a refusal depends only on the staff, so it can't give away
+// anything about the rates, or whether the hotel exists.
+pub fn refusal_keeps_secrets(
+  edit state: State,
+  other: State,
+  member: Str,
+  hotel: Str,
+  action: Action,
+) -> ProofOnly<Bool> fails nothing {
+  claim result
+
+  before = refusal(state, member, hotel, action)
+  state.hotels = copy other.hotels
+  state.ledger = copy other.ledger
+  after = refusal(state, member, hotel, action)
+  proof_only(identical(before, after))
+}
+
+fn refusal(state: State, member: Str, hotel: Str, action: Action) -> error.Error? {
+  _ = admit_member(state, member, hotel, action) catch reason { return reason }
+  none
+}

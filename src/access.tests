@@ -1,8 +1,10 @@
-// These two find every route by themselves, including any that's added later.
+// The first two tests find every route by themselves, including any that's added later.
 import server/access_test { Customer }
 import server/request_search
-import server/scenarios
-import ./scenes { disputed_hotel, hire, june, log_in_admin, with_server }
+import server/scenarios { TestClient, anonymous }
+import ./scenes {
+  TestHotel, disputed_hotel, hire, june, log_in_admin, priced_hotel, sign_up, with_server,
+}
 
 fn set_up_hotel(name: Str) -> Customer {
   (hotel, admin) = (disputed_hotel(name), log_in_admin())
@@ -37,4 +39,61 @@ test "each route keeps hotels apart, and each role to its own work" with scenari
 
 test "no sequence of requests breaks a rule" (seed: request_search.Seed) with scenarios {
   request_search.run(with_server, seed, set_up_hotel)
+}
+
+// What a client is told by each route about a hotel's rates. Add any new route here. `two_worlds`
+// would find them itself, but runs out of memory on this server.
+fn replies_to(client: TestClient, hotel: TestHotel) -> List<Text> {
+  reads = [
+    "rates", "grid?from=2027-06-12&through=2027-06-13",
+    "grid?from=2027-06-12&through=2027-06-13&version=7", "collisions", "collisions/secret",
+    "prices", "prices?since=6", "prices?since=7", "prices?cursor=6_7_2027-06-12_2027-06-13",
+    "prices/2027-06-12/double/saver",
+  ]
+
+  var replies = reads.map(rest => client.get("{hotel.path}/{rest}"))
+  (posing, cells) = (TestHotel { ..hotel, regional: client }, june(["double"], 12, 13))
+  replies.push(hotel.paint(client, "secret", 7, cells, `{"add":-80}`))
+  replies.push(posing.settle("secret", 7, `"accept"`))
+  replies.push(posing.set_floors(june(["loft"], 12, 13), "45"))
+  replies.push(client.put("{hotel.path}/rooms/attic", `{"base":"loft"}`))
+  replies.push(client.put("{hotel.path}/plans/flex", `{}`))
+  replies.push(client.delete("{hotel.path}/plans/saver"))
+  replies.map(reply => "{reply.status()} {reply.body}")
+}
+
+test "to an outsider, a hotel is like one that doesn't exist, whatever its rates" with scenarios {
+  with_server(() => {
+    (hotel, rival) = (priced_hotel(), priced_hotel("rival"))
+    outsiders = [rival.regional, rival.sales, sign_up("stranger").0, anonymous()]
+    before = outsiders.map(client => replies_to(client, hotel))
+
+    cells = june(["double"], 12, 13)
+    expect hotel.paint(hotel.ann, "secret", 5, cells, `{"set":77}`).int_at("held.size") == 1
+    expect hotel.paint(hotel.ann, "sale", 7, cells, `{"set":66}`).status() == 201
+    expect hotel.regional.put("{hotel.path}/rooms/loft", `{}`).status() == 200
+    expect hotel.regional.delete("{hotel.path}/plans/saver").status() == 200
+    expect outsiders.map(client => replies_to(client, hotel)) == before
+
+    nowhere = TestHotel { ..hotel, path: "/hotels/nowhere" }
+    expect outsiders.map(client => replies_to(client, nowhere)) == before
+
+    // Neither edits' ids nor versions are shared between hotels.
+    expect rival.paint(rival.ann, "secret", 6, cells, `{"set":88}`).int_at("version") == 7
+  })
+}
+
+test "a sales system can't tell what lies behind its prices" with scenarios {
+  with_server(() => {
+    (quiet, busy, cells) = (priced_hotel("quiet"), priced_hotel("busy"), june(["double"], 12, 13))
+    for _ in 0..3 { _ = quiet.set_floors(cells, "null") }
+
+    // None of these moves a price.
+    _ = busy.paint(busy.ann, "secret", 5, cells, `{"set":77}`)
+    _ = busy.set_floors(cells, "40")
+    _ = busy.regional.put("{busy.path}/rooms/loft", `{}`)
+
+    expect replies_to(quiet.sales, quiet) == replies_to(busy.sales, busy)
+    expect replies_to(quiet.ann, quiet) != replies_to(busy.ann, busy)
+  })
 }
