@@ -7,6 +7,8 @@ test "a collision is listed as a range, and shown night by night" with scenarios
     hotel = disputed_hotel()
     listed = hotel.regional.get("{hotel.path}/collisions")
     expect listed.int_at("collisions.size") == 1 and listed.text_at("collisions.0.id") == "raise"
+    expect hotel.name_of(listed.text_at("collisions.0.author")) == "seaview-bo"
+    expect listed.json_at("collisions.0.instruction.change") == `{"percent":10.00}`
     expect listed.json_at("collisions.0.held") == "[{june(["double"], 12, 18)}]"
 
     shown = hotel.regional.get("{hotel.path}/collisions/raise")

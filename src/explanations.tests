@@ -16,6 +16,10 @@ test "a price is explained from the first edit to the floor" with scenarios {
       == ["raise", "festival", "opening"]
     expect why.text_at("history.0.decision") == "accept"
     expect why.json_at("history.0.change") == `{"percent":10.00}`
+    expect [0, 1, 2].map(i => why.int_at("history.{i}.base_version")) == [6, 6, 5]
+    expect why.json_at("plan") == `{"discount_percent":12.50,"round_to":5.00,"rounding":"down"}`
+    expect [0, 1, 2].map(i => hotel.name_of(why.text_at("history.{i}.author")))
+      == ["seaview-rita", "seaview-ann", "seaview-ann"]
     expect why.text_at("history.0.author") == why.text_at("floor.author")
   })
 }

@@ -129,3 +129,12 @@ pub fn TestHotel.with_key(self, key: Str) -> TestHotel {
 }
 
 pub fn TestHotel.version(self) -> Int { @ann.get("{@path}/rates").int_at("version") }
+
+pub fn TestHotel.name_of(self, member_id: Str) -> Text {
+  listed = @ann.get("{@path}/staff")
+  for i in 0..listed.int_at("staff.size") {
+    if listed.text_at("staff.{i}.id") == member_id { return listed.text_at("staff.{i}.name") }
+  }
+
+  panic("nobody on the staff has that id")
+}
