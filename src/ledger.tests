@@ -105,6 +105,8 @@ test "neither a sales system nor another hotel's manager can paint" {
 test "only a regional manager settles, sets floors and defines rates" {
   role = each(Role.all)
   may = role == :regional_manager
+  floors = Cause.floors(instruction(1).cells)
+  expect (broken_rule(role, 1, book => record(edit book, 2, floors)) is none) == may
   floored = Night { cells: twin_at(1), floors: twin_at(2) }
   expect (broken_rule(role, 1, book => close_collision(edit book, "first")) is none) == may
   expect (broken_rule(role, 1, book => book.nights.put(("inn", date, 2), floored)) is none) == may

@@ -76,6 +76,12 @@ pub inline fn Ledger.may_settle(self, before: Ledger, role_at: fn(Str) -> Role?)
   })
 }
 
+pub inline fn Ledger.may_record(self, before: Ledger, role_at: fn(Str) -> Role?) -> Bool {
+  @events.all_changes(before.events, ((hotel, _), _, event) => {
+    event?.cause is some(:paint(_, _)) or role_at(hotel) is some(:regional_manager)
+  })
+}
+
 pub fn Ledger.may_set_floors(self, before: Ledger, role_at: fn(Str) -> Role?) -> Bool {
   @nights.all_changes(before.nights, ((hotel, date, version), _, saved) => {
     role_at(hotel) is some(:regional_manager)

@@ -54,6 +54,11 @@ pub State is saved_state.Stored {
     kept_may_settle = tx.keeps_rule("only a regional manager settles a collision", may_settle)
     proved require kept_may_settle
 
+    may_record = book.may_record(earlier, hotel => before.staff.get((hotel, member)))
+    kept_may_record = tx.keeps_rule("only a regional manager does more than paint", may_record)
+    proved require kept_may_record
+
+    // These two aren't proved, since a proof doesn't know which row is a night's latest.
     may_set_floors = book.may_set_floors(earlier, hotel => before.staff.get((hotel, member)))
     tx.guard_rule("only a regional manager changes a floor", may_set_floors)
 
