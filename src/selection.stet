@@ -111,8 +111,6 @@ pub fn Selection.has(self, spot: Spot) -> Bool {
 fn Selection.has_night(self, night: Date) -> Bool {
   claim result == @includes_night(night)
 
-  proof time.epoch_day_is_monotonic(night, @from)
-  proof time.epoch_day_is_monotonic(@through, night)
   if night < @from or night > @through { return false }
   weekdays = @weekdays else return true
   weekdays.has(Weekday.all[night.weekday() - 1])
