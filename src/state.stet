@@ -28,7 +28,7 @@ pub State is saved_state.Stored {
   keeps_members = true
 
   fn rules(before: State, after: State, edit tx: Tx) {
-    State { hotels: _, staff, ledger: book } = after
+    State { hotels, staff, ledger: book } = after
     earlier = before.ledger
     member = copy tx.user_id
 
@@ -68,14 +68,16 @@ pub State is saved_state.Stored {
     by_admin = staff.all_changes(before.staff, (_, _, _) => tx.role >= access.admin_role)
     tx.guard_rule("only an admin changes a hotel's staff", by_admin)
 
-    is_managed = staff.all_changes(before.staff, ((hotel, _), _, _) => {
-      staff.all().under(hotel).values().has(:regional_manager)
-    })
-
+    is_managed = hotels.all_changes(before.hotels, (hotel, _, _) => after.is_managed(hotel))
+      and staff.all_changes(before.staff, ((hotel, _), _, _) => after.is_managed(hotel))
     tx.guard_rule(
       "a hotel has a regional manager",
       is_managed,
       message: "A hotel needs a regional manager.",
     )
   }
+}
+
+fn State.is_managed(self, hotel: Str) -> Bool {
+  @staff.all().under(hotel).values().has(:regional_manager)
 }
