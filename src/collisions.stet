@@ -6,7 +6,7 @@ import server/http { Request, Response, SignedIn }
 import server/verbs { Verbs }
 import ./access { Pass }
 import ./catalog { Code }
-import ./grid { Cell, Change, Night }
+import ./grid { Cell }
 import ./ledger { Collision, Instruction, Ledger, Settlement }
 import ./money { Amount }
 import ./selection { Selection, Spot }
