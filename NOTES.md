@@ -18,7 +18,8 @@
 5. Each price can be explained to the cent.
 6. A sales system that fetches the changes gets every changed price, and no others.
 7. Only a hotel's regional managers settle its collisions and set its floors, and only its staff
-   see its prices.
+   see its prices. Only its managers paint them, or see what lies behind them.
+8. A held cell stays held until it's settled, and a settlement changes only the cells that it names.
 
 ## Other rules
 - An edit touches a cell even if it leaves the amount the same. A manager's own edits collide like
@@ -38,3 +39,5 @@
 - Half a cent, or half a rounding step, goes up. A price never rounds to less than one step.
 - A room can't be removed, or switch between painted and derived.
 - A hotel always has a regional manager. Hotels and accounts can't be deleted.
+- A retry with an `Idempotency-Key` gets 409, and not the first reply, if its sender has since been
+  dismissed or given another role.
