@@ -54,10 +54,10 @@ fn admit_member(state: State, member: Str, hotel: Str, action: Action) -> Pass {
   Pass { hotel, member }
 }
 
-// Nothing calls this. It proves that a refusal depends only on the staff, so it can't give away
-// anything about the rates, or whether the hotel exists.
+// Nothing calls this. It proves that a refusal depends on nothing saved but the member's own role
+// there, so it can't give away a hotel's rates or its staff, or whether it exists.
 pub fn refusal_keeps_secrets(
-  edit state: State,
+  one: State,
   other: State,
   member: Str,
   hotel: Str,
@@ -65,11 +65,10 @@ pub fn refusal_keeps_secrets(
 ) -> ProofOnly<Bool> fails nothing {
   claim result
 
-  before = refusal(state, member, hotel, action)
-  state.hotels = copy other.hotels
-  state.ledger = copy other.ledger
-  after = refusal(state, member, hotel, action)
-  proof_only(identical(before, after))
+  if one.staff.get((hotel, member)) != other.staff.get((hotel, member)) { return proof_only(true) }
+  first = refusal(one, member, hotel, action)
+  second = refusal(other, member, hotel, action)
+  proof_only(identical(first, second))
 }
 
 fn refusal(state: State, member: Str, hotel: Str, action: Action) -> error.Error? {
