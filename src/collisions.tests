@@ -19,6 +19,21 @@ test "a collision is listed as a range, and shown night by night" with scenarios
   })
 }
 
+test "a summer of weekends is held as one range, whichever edit came first" with scenarios {
+  summer = `{"rooms":["twin"],"from":"2027-06-01","through":"2027-08-31"}`
+  weekends =
+    `{"rooms":["twin"],"from":"2027-06-04","through":"2027-08-28","weekdays":["fri","sat"]}`
+  (first, second) = each((summer, weekends), (weekends, summer))
+  with_server(() => {
+    hotel = priced_hotel()
+    _ = hotel.paint(hotel.ann, "first", 6, first, `{"set":120}`)
+    receipt = hotel.paint(hotel.bo, "second", 6, second, `{"set":130}`)
+    expect receipt.int_at("held.size") == 1
+    listed = hotel.regional.get("{hotel.path}/collisions")
+    expect listed.json_at("collisions.0.held") == "[{weekends}]"
+  })
+}
+
 test "a regional manager settles a collision in parts" with scenarios {
   with_server(() => {
     hotel = disputed_hotel()
