@@ -44,6 +44,46 @@ test "each spot is in one range, and nothing else is in any" (
   }
 }
 
+type DayOfYear = Int where 0 <= it < 365
+
+// Its ends are counted from opposite ends of a year, so that small numbers make a long edit.
+data Stroke { has_twin: Bool, from_start: DayOfYear, from_end: DayOfYear, weekdays: Weekdays? }
+type Strokes = List<Stroke> where it.size <= 3
+
+fn Stroke.cells(self) -> Selection {
+  (first, last) = (min(@from_start, 364 - @from_end), max(@from_start, 364 - @from_end))
+  Selection {
+    rooms: if @has_twin { ["double", "twin"] } else { ["double"] },
+    from: june(1).plus_days(first) else panic("it's within a year"),
+    through: june(1).plus_days(last) else panic("it's within a year"),
+    weekdays: @weekdays,
+  }
+}
+
+test "what two edits share takes two ranges at most" (mine: Stroke, theirs: Stroke) {
+  expect mine.cells().ranges_of(theirs.cells().spots()).size <= 2
+}
+
+test "ranges grow with the number of edits that are met, and not with their length" (
+  mine: Stroke,
+  others: Strokes,
+  is_held: Bool,
+) {
+  (whole, met) = (mine.cells(), others.map(other => other.cells()))
+  spots = whole.spots().filter(spot => met.any(other => other.has(spot)) == is_held)
+  ranges = whole.ranges_of(spots)
+  listed = ranges.flat_map(range => range.spots())
+  expect listed.size == spots.size and Set.of(listed) == Set.of(spots)
+  expect ranges.map(range => range.from).is_sorted()
+
+  // Between the other edits' ends, each week is like the last. A room may take two ranges for each
+  // such stretch, and one that crosses each end.
+  ends = 2 * others.size
+  for room in whole.rooms {
+    expect ranges.count(range => range.rooms.has(room)) <= 2 * (ends + 1) + ends
+  }
+}
+
 test "a selection that's empty, backward or too long, or repeats a room, is refused" {
   text = each(
     `{"rooms":[],"from":"2027-06-01","through":"2027-06-02"}`,
