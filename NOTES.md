@@ -28,6 +28,8 @@
   reported as `unpriced`, and is neither changed nor held.
 - If an edit would take any cell out of range, all of it is refused.
 - An edit's id that's reused for another instruction, or by another manager, gets 409.
+- A range in a reply may name `weekdays` even if the edit didn't. Three or more runs of nights that
+  follow a weekly pattern are given as one range.
 - A held cell goes on selling at its current price, and later edits may paint it.
 - `accept` gives a cell the amount that the held edit's author meant. It doesn't put their
   percentage on top of the other edit.

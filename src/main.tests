@@ -18,19 +18,28 @@ fn Block.names(self) -> List<Str> {
   }
 }
 
+fn Block.weekdays(self) -> List<Text> {
+  if @is_some_days { ["tue", "fri", "sat"] } else { [] }
+}
+
 fn Block.cells(self) -> Text {
-  weekdays: List<Str> = if @is_some_days { ["tue", "fri", "sat"] } else { [] }
+  names = @weekdays()
+  weekdays = names.map(name => name[..])
   june(@names(), min(@one_end, @other_end), max(@one_end, @other_end), weekdays)
 }
 
 fn Block.places(self) -> List<Place> {
-  places_in(@names(), min(@one_end, @other_end), max(@one_end, @other_end), @is_some_days)
+  places_in(@names(), min(@one_end, @other_end), max(@one_end, @other_end), @weekdays())
 }
 
-fn places_in(rooms: [Str], first: Int, last: Int, is_some_days: Bool) -> List<Place> {
+// June 1 is a Tuesday.
+const day_names: List<Text> = ["mon", "tue", "wed", "thu", "fri", "sat", "sun"]
+
+// With no `weekdays`, these are on every day.
+fn places_in(rooms: [Str], first: Int, last: Int, weekdays: [Text]) -> List<Place> {
   var places = List<Place>()
   for day in first..=last {
-    if is_some_days and day is not 1 | 4 | 5 | 8 { continue }
+    if not weekdays.is_empty() and not weekdays.has(day_names[day % 7]) { continue }
     for room in rooms { places.push((room, day)) }
   }
 
@@ -100,7 +109,7 @@ data Explanation is Json { breakdown: Parts, floor: Painted?, history: List<Entr
 fn places_of(ranges: [Range]) -> List<Place> {
   places = ranges.flat_map(range => {
     rooms = range.rooms.map(room => room[..])
-    places_in(rooms, range.from.day, range.through.day, range.weekdays is not none)
+    places_in(rooms, range.from.day, range.through.day, range.weekdays else [])
   })
 
   places.sorted()

@@ -113,101 +113,190 @@ fn Selection.has_night(self, night: Date) -> Bool {
 
   if night < @from or night > @through { return false }
   weekdays = @weekdays else return true
-  weekdays.has(Weekday.all[night.weekday() - 1])
+  weekdays.has(weekday_of(night))
 }
+
+fn weekday_of(night: Date) -> Weekday { Weekday.all[night.weekday() - 1] }
 
 // Describes some of this selection's spots as a few smaller selections, in order of date.
 //
-// Each keeps this one's weekdays, so a summer of weekends is one range and not thirteen. Rooms that
-// have the same range share an entry.
+// A summer of weekends is one range and not thirteen, whether or not this selection names weekdays.
+// Rooms that have the same range share an entry.
 pub fn Selection.ranges_of(self, spots: [Spot]) -> List<Selection> {
   // No spot is lost, and none is added.
   claim every spot: Spot {
     any_includes(result, spot) == (@includes(spot) and spots.has(spot))
   }
 
-  nights = @nights()
-  groups = rooms_by_run(@rooms, nights, Set.of(spots))
-  ranges = groups.map((run, rooms) => @range(rooms, nights, run))
-  prove every spot: Spot {
-    any_includes(ranges, spot) == any at in 0..nights.size {
-      nights[at] == spot.night and is_grouped(groups, spot.room, at)
-    }
-  }
-
-  prove every spot: Spot {
-    every at in 0..nights.size {
-      if nights[at] == spot.night {
-        is_grouped(groups, spot.room, at) == (is_listed(@rooms, spot.room) and spots.has(spot))
-      }
-    }
-  }
-
-  prove every spot: Spot {
-    any_includes(ranges, spot) == (@includes(spot) and spots.has(spot))
-  }
+  groups = @rooms_by_period(Set.of(spots))
+  ranges = groups.map((period, rooms) => period.in_rooms(rooms))
+  prove every spot: Spot { any_includes(ranges, spot) == is_grouped(groups, spot) }
 
   ranges.sorted_by(range => (range.from, range.through))
 }
 
-fn Selection.range(self, rooms: List<Code>, nights: [Date], run: Run) -> Selection {
-  proved require @has_nights(nights)
-  claim result.rooms == rooms
-  claim every night: Date {
-    result.includes_night(night) == any at in run.start..run.end { nights[at] == night }
-  }
+// A selection without its rooms.
+data Period { from: Date, through: Date, weekdays: Weekdays? }
 
-  Selection { rooms, from: nights[run.start], through: nights[run.end - 1], weekdays: @weekdays }
+spec fn Period.includes(self, night: Date) -> Bool {
+  time.epoch_day(@from) <= time.epoch_day(night) <= time.epoch_day(@through)
+    and falls_on(@weekdays, night)
 }
 
-// The runs of `nights` on which each room is `wanted`, each with the rooms that have it.
-fn rooms_by_run(rooms: [Code], nights: [Date], wanted: Set<Spot>) -> Map<Run, List<Code>> {
-  claim every run, _ in result { 0 <= run.start < run.end <= nights.size }
-  claim every room: Text {
-    every at, night in nights {
-      is_grouped(result, room, at) == (is_listed(rooms, room) and wanted.has(Spot { room, night }))
-    }
+spec fn is_within(periods: [Period], night: Date) -> Bool {
+  any period in periods { period.includes(night) }
+}
+
+fn Period.in_rooms(self, rooms: List<Code>) -> Selection {
+  claim every spot: Spot {
+    result.includes(spot) == (@includes(spot.night) and is_listed(rooms, spot.room))
   }
 
-  var groups = Map<Run, List<Code>>()
-  for done, room in rooms {
-    invariant every other: Text {
-      every at, night in nights {
-        is_grouped(groups, other, at)
-          == (is_listed(rooms[..done], other) and wanted.has(Spot { room: other, night }))
-      }
+  Selection { rooms, from: @from, through: @through, weekdays: @weekdays }
+}
+
+// The periods in which each room is `wanted`, each with the rooms that have it.
+fn Selection.rooms_by_period(self, wanted: Set<Spot>) -> Map<Period, List<Code>> {
+  claim every spot: Spot {
+    is_grouped(result, spot) == (@includes(spot) and wanted.has(spot))
+  }
+
+  nights = @nights()
+  var groups = Map<Period, List<Code>>()
+  for done, room in @rooms {
+    invariant every spot: Spot {
+      is_grouped(groups, spot)
+        == (is_listed(@rooms[..done], spot.room) and nights.has(spot.night) and wanted.has(spot))
     }
 
-    add_room(edit groups, room, runs(nights.map(night => wanted.has(Spot { room, night }))))
+    periods = @periods(nights, nights.map(night => wanted.has(Spot { room, night })))
+    prove every night: Date {
+      is_within(periods, night) == (nights.has(night) and wanted.has(Spot { room, night }))
+    }
+
+    add_room(edit groups, room, periods)
   }
 
   groups
 }
 
-fn add_room(edit groups: Map<Run, List<Code>>, room: Code, found: [Run]) {
-  claim every run, _ in groups { (old groups).has(run) or found.has(run) }
-  claim every other: Text {
-    every at: Int {
-      is_grouped(groups, other, at)
-        == (is_grouped(old groups, other, at) or (other == room and is_covered(found, at)))
-    }
+fn add_room(edit groups: Map<Period, List<Code>>, room: Code, periods: [Period]) {
+  claim every spot: Spot {
+    is_grouped(groups, spot)
+      == (is_grouped(old groups, spot) or (spot.room == room and is_within(periods, spot.night)))
   }
 
-  for done, run in found {
-    invariant every other: Text {
-      every at: Int {
-        is_grouped(groups, other, at)
-          == (is_grouped(old groups, other, at)
-            or (other == room and is_covered(found[..done], at)))
-      }
+  for done, period in periods {
+    invariant every spot: Spot {
+      is_grouped(groups, spot)
+        == (is_grouped(old groups, spot)
+          or (spot.room == room and is_within(periods[..done], spot.night)))
     }
 
-    groups.get_or_insert(run, []).push(room)
+    groups.get_or_insert(period, []).push(room)
   }
 }
 
-spec fn is_grouped(groups: Map<Run, List<Code>>, room: Str, at: Int) -> Bool {
-  any run, rooms in groups { run.start <= at < run.end and is_listed(rooms, room) }
+spec fn is_grouped(groups: Map<Period, List<Code>>, spot: Spot) -> Bool {
+  any period, rooms in groups { period.includes(spot.night) and is_listed(rooms, spot.room) }
+}
+
+// Two runs are easier to read as they are than as a list of weekdays.
+const min_joined_runs = 3
+
+// The marked nights. Each run of them is a period, unless several differ only by weekday.
+fn Selection.periods(self, nights: [Date], marks: [Bool]) -> List<Period> {
+  proved require @has_nights(nights), marks.size == nights.size
+  claim every night: Date {
+    is_within(result, night) == is_marked_in(nights, marks, 0, marks.size, night)
+  }
+
+  plain = runs(marks)
+  var found = List<Period>(), first = 0
+  spec var done = 0
+  while first < plain.size {
+    invariant done == if first == 0 { 0 } else { plain[first - 1].end }
+    invariant every night: Date {
+      is_within(found, night) == is_marked_in(nights, marks, 0, done, night)
+    }
+
+    Run { start, end } = plain[first]
+    limit = end_of_pattern(nights, marks, start)
+    var next = first
+    while next < plain.size and plain[next].end <= limit { next += 1 }
+
+    prove every at in done..start { not marks[at] }
+    if next - first >= min_joined_runs {
+      found.push(@weekly_period(nights, marks, start, plain[next - 1].end))
+      first = next
+    } else {
+      found.push(@whole_period(nights, start, end))
+      first += 1
+    }
+
+    spec done = plain[first - 1].end
+  }
+
+  prove every at in done..marks.size { not marks[at] }
+  found
+}
+
+spec fn is_marked_in(nights: [Date], marks: [Bool], start: Int, end: Int, night: Date) -> Bool {
+  any at in start..end { nights[at] == night and marks[at] }
+}
+
+fn Selection.whole_period(self, nights: [Date], start: Int, end: Int) -> Period {
+  proved require @has_nights(nights), 0 <= start < end <= nights.size
+  claim every night: Date {
+    result.includes(night) == any at in start..end { nights[at] == night }
+  }
+
+  Period { from: nights[start], through: nights[end - 1], weekdays: @weekdays }
+}
+
+fn Selection.weekly_period(self, nights: [Date], marks: [Bool], start: Int, end: Int) -> Period {
+  proved require @has_nights(nights), marks.size == nights.size
+  proved require 0 <= start < end <= nights.size, is_weekly(nights, marks, start, end)
+  claim every night: Date {
+    result.includes(night) == is_marked_in(nights, marks, start, end, night)
+  }
+
+  var seen = Set<Weekday>()
+  for at in start..end {
+    invariant every day: Weekday {
+      seen.has(day) == any i in start..at { marks[i] and weekday_of(nights[i]) == day }
+    }
+
+    if marks[at] { seen.add(weekday_of(nights[at])) }
+  }
+
+  weekdays = Weekday.all.filter(day => seen.has(day))
+  prove every day: Weekday { weekdays.has(day) == seen.has(day) }
+  Period { ..@whole_period(nights, start, end), weekdays }
+}
+
+// Whether a night's weekday decides its mark, from `start` up to `end`.
+spec fn is_weekly(nights: [Date], marks: [Bool], start: Int, end: Int) -> Bool {
+  every i in start..end {
+    every j in start..end {
+      if nights[i].weekday() == nights[j].weekday() { marks[i] == marks[j] }
+    }
+  }
+}
+
+// The first position at which the marks from `start` on stop repeating each week.
+fn end_of_pattern(nights: [Date], marks: [Bool], start: Int) -> Int {
+  proved require 0 <= start <= nights.size, marks.size == nights.size
+  claim start <= result <= nights.size and is_weekly(nights, marks, start, result)
+
+  var by_weekday = Map<Int, Bool>()
+  for at in start..nights.size {
+    invariant every i in start..at { by_weekday.get(nights[i].weekday()) == some(marks[i]) }
+
+    if by_weekday.get_or_insert(nights[at].weekday(), marks[at]) != marks[at] { return at }
+  }
+
+  nights.size
 }
 
 // The positions from `start` up to `end`, which isn't included.
@@ -221,7 +310,9 @@ fn runs(marks: [Bool]) -> List<Run> {
   }
 
   // No two overlap or could be joined.
-  claim every i in 1..result.size { result[i - 1].end < result[i].start }
+  claim every j in 0..result.size {
+    every i in 0..j { result[i].end < result[j].start }
+  }
 
   var found = List<Run>(), start = 0
   for at, mark in marks {

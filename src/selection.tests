@@ -24,6 +24,26 @@ test "weekends in a row make one range, which rooms share" {
   expect weekends().ranges_of([]).is_empty()
 }
 
+test "weekends around a festival week make three ranges" {
+  summer = Selection {
+    rooms: ["twin"],
+    from: june(1),
+    through: Date { year: 2027, month: 8, day: 31 },
+  }
+
+  festival = Selection { ..summer, from: june(21), through: june(27) }
+  saturdays = Selection { ..summer, weekdays: [:sat] }
+  expect summer.ranges_of(saturdays.spots() + festival.spots()) == [
+    Selection { ..saturdays, from: june(5), through: june(19) },
+    festival,
+    Selection {
+      ..saturdays,
+      from: Date { year: 2027, month: 7, day: 3 },
+      through: Date { year: 2027, month: 8, day: 28 },
+    },
+  ]
+}
+
 type JuneDay = Int where 1 <= it <= 30
 
 test "each spot is in one range, and nothing else is in any" (
