@@ -60,6 +60,11 @@ fn repaint(edit book: Ledger) {
   book.nights.put(("inn", date, 2), Night { cells: twin_at(2) })
 }
 
+fn redefine(edit book: Ledger) {
+  record(edit book, 2, :catalog)
+  book.catalogs.put(("inn", 2), Catalog())
+}
+
 // Removes the collision of the edit "first", as a settlement of the edit `id`.
 fn close_collision(edit book: Ledger, id: Code) {
   record(edit book, 2, :settlement(id, Settlement { base_version: 1, decision: :keep }))
@@ -110,5 +115,16 @@ test "only a regional manager settles, sets floors and defines rates" {
   floored = Night { cells: twin_at(1), floors: twin_at(2) }
   expect (broken_rule(role, 1, book => close_collision(edit book, "first")) is none) == may
   expect (broken_rule(role, 1, book => book.nights.put(("inn", date, 2), floored)) is none) == may
-  expect (broken_rule(role, 1, book => book.catalogs.put(("inn", 2), Catalog())) is none) == may
+  expect (broken_rule(role, 1, redefine) is none) == may
+  expect broken_rule(:revenue_manager, 1, redefine)
+    == "only a regional manager defines rooms and plans"
+}
+
+test "no price changes where a fetch of the changes wouldn't look" {
+  rule = "a version's event covers all that it reprices"
+  other = date.plus_days(each(-1, 1)) else panic("it's in 2027")
+  night = Night { cells: twin_at(2) }
+  expect broken_rule(:regional_manager, 1, book => book.nights.put(("inn", other, 2), night))
+    == rule
+  expect broken_rule(:regional_manager, 1, book => book.catalogs.put(("inn", 2), Catalog())) == rule
 }

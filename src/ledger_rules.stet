@@ -108,6 +108,18 @@ fn Cause.seen_version(self) -> Version {
   }
 }
 
+// A fetch of the changes only compares the nights that each version's event reaches.
+pub fn Ledger.stays_within_reach(self, before: Ledger) -> Bool {
+  @catalogs.all_changes(before.catalogs, (key, _, _) => {
+    @events.get(key) is some(event) and event.cause.reach() is none
+  })
+    and @nights.all_changes(before.nights, ((hotel, date, version), _, _) => {
+      event = @events.get((hotel, version)) else return false
+      cells = event.cause.reach() else return true
+      cells.from <= date <= cells.through
+    })
+}
+
 fn Ledger.is_new(self, before: Ledger, hotel: Str, version: Int) -> Bool {
   before.version_of(hotel) < version <= @version_of(hotel)
 }

@@ -65,6 +65,8 @@ pub State is saved_state.Stored {
     is_seen = book.overwrites_only_seen_cells(earlier)
     tx.guard_rule("nobody overwrites a cell that they haven't seen", is_seen)
 
+    tx.guard_rule("a version's event covers all that it reprices", book.stays_within_reach(earlier))
+
     by_admin = staff.all_changes(before.staff, (_, _, _) => tx.role >= access.admin_role)
     tx.guard_rule("only an admin changes a hotel's staff", by_admin)
 
