@@ -128,3 +128,10 @@ test "no price changes where a fetch of the changes wouldn't look" {
     == rule
   expect broken_rule(:regional_manager, 1, book => book.catalogs.put(("inn", 2), Catalog())) == rule
 }
+
+test "a new amount can't pass for another version's" {
+  misdated: Map<Text, Cell> = Map.of_pairs([("twin", Cell { amount: 50, version: each(1, 3) })])
+  night = each(Night { cells: misdated }, Night { cells: twin_at(1), floors: misdated })
+  expect broken_rule(:regional_manager, 1, book => book.nights.put(("inn", date, 2), night))
+    == "each amount has the version that wrote it"
+}

@@ -108,6 +108,21 @@ fn Cause.seen_version(self) -> Version {
   }
 }
 
+// A settlement goes by a cell's version to tell whether it was seen, and an explanation to tell who
+// wrote it.
+pub fn Ledger.stamps_each_write(self, before: Ledger) -> Bool {
+  @nights.all_changes(before.nights, ((hotel, date, version), _, saved) => {
+    night = saved else return false
+    earlier = before.night_of(hotel, date, version)
+    is_stamped(earlier.cells, night.cells, version)
+      and is_stamped(earlier.floors, night.floors, version)
+  })
+}
+
+fn is_stamped(before: Map<Text, grid.Cell>, after: Map<Text, grid.Cell>, version: Int) -> Bool {
+  after.all((room, cell) => cell.version == version or before.get(room) == some(cell))
+}
+
 // A fetch of the changes only compares the nights that each version's event reaches.
 pub fn Ledger.stays_within_reach(self, before: Ledger) -> Bool {
   @catalogs.all_changes(before.catalogs, (key, _, _) => {

@@ -58,12 +58,14 @@ pub State is saved_state.Stored {
     kept_may_record = tx.keeps_rule("only a regional manager does more than paint", may_record)
     proved require kept_may_record
 
-    // These two aren't proved, since a proof doesn't know which row is a night's latest.
+    // These three aren't proved, since a proof doesn't know which row is a night's latest.
     may_set_floors = book.may_set_floors(earlier, hotel => before.staff.get((hotel, member)))
     tx.guard_rule("only a regional manager changes a floor", may_set_floors)
 
     is_seen = book.overwrites_only_seen_cells(earlier)
     tx.guard_rule("nobody overwrites a cell that they haven't seen", is_seen)
+
+    tx.guard_rule("each amount has the version that wrote it", book.stamps_each_write(earlier))
 
     tx.guard_rule("a version's event covers all that it reprices", book.stays_within_reach(earlier))
 
