@@ -18,14 +18,14 @@ fn Block.names(self) -> List<Str> {
   }
 }
 
-fn Block.weekdays(self) -> List<Text> {
+fn Block.weekdays(self) -> List<Str> {
   if @is_some_days { ["tue", "fri", "sat"] } else { [] }
 }
 
-fn Block.cells(self) -> Text {
-  names = @weekdays()
-  weekdays = names.map(name => name[..])
-  june(@names(), min(@one_end, @other_end), max(@one_end, @other_end), weekdays)
+fn Block.cells(self) -> Text { @cells_in(@names()) }
+
+fn Block.cells_in(self, rooms: [Str]) -> Text {
+  june(rooms, min(@one_end, @other_end), max(@one_end, @other_end), @weekdays())
 }
 
 fn Block.places(self) -> List<Place> {
@@ -36,7 +36,7 @@ fn Block.places(self) -> List<Place> {
 const day_names: List<Text> = ["mon", "tue", "wed", "thu", "fri", "sat", "sun"]
 
 // With no `weekdays`, these are on every day.
-fn places_in(rooms: [Str], first: Int, last: Int, weekdays: [Text]) -> List<Place> {
+fn places_in(rooms: [Str], first: Int, last: Int, weekdays: [Str]) -> List<Place> {
   var places = List<Place>()
   for day in first..=last {
     if not weekdays.is_empty() and not weekdays.has(day_names[day % 7]) { continue }
@@ -64,8 +64,8 @@ table decision_for(verdict: Verdict) -> Str {
 type Action =
   | paint(behind: Few, block: Block, step: Step)
   | settle(collision: Few, behind: Few, block: Block?, verdict: Verdict)
-  | floor(room: Few, through: Day, is_set: Bool)
-  | supplement(Few)
+  | floor(block: Block, is_suite: Bool, is_set: Bool)
+  | redefine_suite(follows_twin: Bool, supplement: Few)
   | toggle_saver
   | look_back(behind: Few, day: Day)
   | retry_edits
@@ -109,7 +109,8 @@ data Explanation is Json { breakdown: Parts, floor: Painted?, history: List<Entr
 fn places_of(ranges: [Range]) -> List<Place> {
   places = ranges.flat_map(range => {
     rooms = range.rooms.map(room => room[..])
-    places_in(rooms, range.from.day, range.through.day, range.weekdays else [])
+    weekdays = range.weekdays else []
+    places_in(rooms, range.from.day, range.through.day, weekdays.map(name => name[..]))
   })
 
   places.sorted()
@@ -170,22 +171,21 @@ fn Pair.act(edit self, action: Action) {
     :settle(number, behind, block, verdict) => {
       @settle(@collided[number % @collided.size], @model.version() - behind, block, verdict)
     }
-    :floor(number, through, is_set) => {
-      room = model.all_rooms[number % 3]
-      reply = @hotel.set_floors(june([room], 1, through), if is_set { "151.01" } else { "null" })
-      expect reply.status() == 200
-      for day in 1..=through {
-        @model.floors[(room, day)] = if is_set { 15_101 } else { 0 }
+    :floor(block, is_suite, is_set) => {
+      cells = if is_suite { block.cells_in(["suite"]) } else { block.cells() }
+      expect @hotel.set_floors(cells, if is_set { "151.01" } else { "null" }).status() == 200
+      for (room, day) in block.places() {
+        place: Place = (if is_suite { "suite" } else { room }, day)
+        @model.floors[place] = if is_set { 15_101 } else { 0 }
       }
 
       @model.next_version([])
     }
-    :supplement(whole) => {
-      _ = @hotel.regional.put(
-        "{@hotel.path}/rooms/suite",
-        object("'base':'double','supplement':{whole}"),
-      )
+    :redefine_suite(follows_twin, whole) => {
+      @model.suite_base = if follows_twin { "twin" } else { "double" }
       @model.supplement = whole * 100
+      room = object("'base':'{@model.suite_base}','supplement':{whole}")
+      expect @hotel.regional.put("{@hotel.path}/rooms/suite", room).status() == 200
       @model.next_version([])
     }
     :toggle_saver => {
@@ -314,9 +314,21 @@ test "they agree on two collisions that share cells, however those are settled" 
     :settle(1, 0, none, verdict),
     :settle(1, 0, none, verdict),
     :settle(0, 0, none, :accept),
-    :floor(2, 4, true),
+    :floor(part, true, true),
     :look_back(2, 4),
     :retry_edits,
+  ]
+
+  compare(actions.map(action => (action, true)))
+}
+
+test "they agree on floors for some weekdays, and on a suite that changes its base" with scenarios {
+  days = Block { ..week, other_end: last_day }
+  actions: List<Action> = [
+    :floor(Block { ..days, is_some_days: true }, each(false, true), true),
+    :paint(0, Block { ..days, rooms: :twin }, :set_99_99),
+    :redefine_suite(true, 3),
+    :look_back(1, last_day),
   ]
 
   compare(actions.map(action => (action, true)))

@@ -24,6 +24,7 @@ pub data Model {
   // The cents that each edit wanted in each place where it's still held.
   held: Map<(Text, Place), Int> = Map(),
   floors: Map<Place, Int> = Map(),
+  suite_base: Text = "double",
   supplement: Int = 4_550,
   has_saver: Bool = true,
 }
@@ -106,9 +107,8 @@ pub fn Model.settle(
   :settled(chosen)
 }
 
-// The suite follows the double.
-fn source_of(room: Str, day: Int) -> Place {
-  (if room == "suite" { "double" } else { room }, day)
+fn Model.source_of(self, room: Str, day: Int) -> Place {
+  (if room == "suite" { @suite_base } else { room }, day)
 }
 
 // The painted amount, and what the supplement, discount, rounding and floor each add to it. "saver"
@@ -116,7 +116,7 @@ fn source_of(room: Str, day: Int) -> Place {
 pub fn Model.parts(self, sold: Sold) -> List<Int>? {
   (room, day, plan) = sold
   if plan == "saver" and not @has_saver { return none }
-  painted = try @grids[@version()].get(source_of(room, day))
+  painted = try @grids[@version()].get(@source_of(room, day))
   full = if room == "suite" { painted + @supplement } else { painted }
   discounted = if plan == "saver" { (full * 7 + 4) / 8 } else { full }
   rounded = if plan == "saver" { discounted / 500 * 500 } else { discounted }
@@ -146,7 +146,7 @@ pub data Write { version: Int, cents: Int, edit_id: Text, is_settlement: Bool }
 
 // The writes that led to a room's price, newest first.
 pub fn Model.history(self, room: Str, day: Int) -> List<Write> {
-  place = source_of(room, day)
+  place = @source_of(room, day)
   var writes = List<Write>()
   for version, places in reverse @touched {
     if not places.has(place) { continue }
