@@ -1,3 +1,4 @@
+import tasks
 import server/scenarios { Reply }
 import ./scenes { TestHotel, furnished_hotel, june, priced_hotel, with_server }
 
@@ -103,5 +104,34 @@ test "an empty page leads on to the changes that come after it" with scenarios {
     second = fetched(hotel, "cursor={first.text_at("next")}")
     expect lines(first).is_empty()
     expect lines(second) == ["2027-06-30 twin flex 101.00"] and not second.contains("next")
+  })
+}
+
+test "a later page keeps the first one's dates and plans" with scenarios {
+  with_server(() => {
+    hotel = furnished_hotel()
+    years = `{"rooms":["twin"],"from":"2024-07-01","through":"2027-06-30"}`
+    _ = hotel.paint(hotel.ann, "years", 5, years, `{"set":100}`)
+    first = fetched(hotel, "through=2027-03-28")  // the 1,001st night
+    _ = hotel.regional.put("{hotel.path}/plans/saver", `{"discount_percent":50}`)
+    expect lines(fetched(hotel, "cursor={first.text_at("next")}"))
+      == ["2027-03-28 twin flex 100.00", "2027-03-28 twin saver 85.00"]
+  })
+}
+
+test "whatever fails, a version that was fetched isn't given to another change" with scenarios {
+  set_time_limit(120s)
+  with_server(() => {
+    (hotel, night) = (priced_hotel(), june(["twin"], 9, 9))
+    replies = simulate(() => tasks.map_index(2, i => {
+      if i == 0 { _ = hotel.paint(hotel.ann, "nudge", 6, night, `{"add":1}`) }
+      fetched(hotel, "since=6")
+    }))
+
+    expect hotel.set_floors(night, "120").status() == 200
+    for reply in replies.filter(sent => sent.end is :status(200)) {
+      expect lines(fetched(hotel, "since={reply.int_at("version")}"))
+        == ["2027-06-09 twin flex 120.00", "2027-06-09 twin saver 120.00"]
+    }
   })
 }
