@@ -22,6 +22,7 @@ test "a collision holds back only the nights and rooms that both edits touched" 
     expect hotel.amount("twin", 12) == "110.00"
 
     earlier = hotel.ann.get("{hotel.path}/grid?from=2027-06-12&through=2027-06-12&version=6")
+    expect earlier.int_at("version") == 6
     expect earlier.json_at("nights.0.cells.double") == `{"amount":100.00,"version":6}`
   })
 }
@@ -75,6 +76,11 @@ test "an id can't be used for another instruction, or by another manager" with s
     hotel = priced_hotel()
     cells = june(["double", "twin"], 1, 30)
     expect hotel.paint(hotel.ann, "opening", 5, cells, `{"set":90}`).text_at("error") == "id_reused"
+    for (base, named) in [(6, cells), (5, june(["twin"], 1, 30))] {
+      reply = hotel.paint(hotel.ann, "opening", base, named, `{"set":100}`)
+      expect reply.text_at("error") == "id_reused"
+    }
+
     expect hotel.paint(hotel.bo, "opening", 5, cells, `{"set":100}`).text_at("error") == "id_reused"
   })
 }
