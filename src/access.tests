@@ -48,12 +48,15 @@ fn replies_to(client: TestClient, hotel: TestHotel) -> List<Text> {
     "rates", "grid?from=2027-06-12&through=2027-06-13",
     "grid?from=2027-06-12&through=2027-06-13&version=7", "collisions", "collisions/secret",
     "prices", "prices?since=6", "prices?since=7", "prices?cursor=6_7_2027-06-12_2027-06-13",
-    "prices/2027-06-12/double/saver",
+    "prices/2027-06-12/double/saver", "staff",
   ]
 
   var replies = reads.map(rest => client.get("{hotel.path}/{rest}"))
   (posing, cells) = (TestHotel { ..hotel, regional: client }, june(["double"], 12, 13))
-  replies.push(hotel.paint(client, "secret", 7, cells, `{"add":-80}`))
+  for change in [`{"add":-80}`, `{"set":80}`, `{"percent":8}`] {
+    replies.push(hotel.paint(client, "secret", 7, cells, change))
+  }
+
   replies.push(posing.settle("secret", 7, `"accept"`))
   replies.push(posing.set_floors(june(["loft"], 12, 13), "45"))
   replies.push(client.put("{hotel.path}/rooms/attic", `{"base":"loft"}`))
@@ -94,6 +97,6 @@ test "a sales system can't tell what lies behind its prices" with scenarios {
     _ = busy.regional.put("{busy.path}/rooms/loft", `{}`)
 
     expect replies_to(quiet.sales, quiet) == replies_to(busy.sales, busy)
-    expect replies_to(quiet.ann, quiet) != replies_to(busy.ann, busy)
+    expect replies_to(quiet.ann, quiet).first() != replies_to(busy.ann, busy).first()
   })
 }

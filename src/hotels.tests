@@ -38,3 +38,31 @@ test "the last regional manager can't step down" with scenarios {
     expect admin.delete("{path}/staff/{id}").status() == 204
   })
 }
+
+test "a token is refused once its holder has logged out" with scenarios {
+  with_server(() => {
+    hotel = staffed_hotel()
+    expect hotel.ann.get("{hotel.path}/staff").status() == 200
+    _ = hotel.ann.post("/logout", "")
+    expect hotel.ann.get("{hotel.path}/staff").status() == 401
+  })
+}
+
+test "the 201st hotel and the 201st of the staff are on a second page" with scenarios {
+  set_time_limit(120s)
+  with_server(() => {
+    admin = log_in_admin()
+    path = "/hotels/{admin.post("/hotels", `{"name":"Seaview"}`).text_at("id")}"
+    for i in 0..200 {
+      _ = admin.post("/hotels", `{"name":"Inn"}`)
+      _ = hire(admin, path, "agent{i}", "sales")
+    }
+
+    for (route, list) in [("/hotels", "hotels"), ("{path}/staff", "staff")] {
+      first = admin.get(route)
+      second = admin.get("{route}?cursor={first.text_at("next")}")
+      expect first.int_at("{list}.size") == 200 and second.int_at("{list}.size") == 1
+      expect not first.contains(second.text_at("{list}.0.id"))
+    }
+  })
+}
