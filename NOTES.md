@@ -1,6 +1,17 @@
 # Notes
 
 ## Open questions
+- **Should the server notice a restore from a backup?** Here it doesn't, and gives the lost
+  versions' numbers to new changes. A sales system that keeps its `since` then misses prices, and
+  may sell below a floor. The alternative is a token in place of each version number in the API.
+- **Should one manager's use of the disk be limited?** Here it isn't, since an admin appoints them.
+  In the largest hotel, an edit of one room for 1,100 nights stores 1 MB or more, and ten can be
+  sent each second. A full disk stops every hotel's edits. The alternative is a daily quota.
+- **Is a discount rounded to the cent before the plan's rounding?** Here it is, so that each part of
+  an explanation is whole cents. So 111.11 less 10%, rounded down to 1.00, sells at 100.00.
+  Rounding the exact 99.999 would give 99.00.
+- **Who may have an account?** Here anyone can sign up, though they see nothing until they're
+  hired. A password can't be changed or reset, and an admin can't be removed.
 - **What does a floor belong to?** Here it belongs to a room and a night, and covers every rate
   plan, so a new plan can't get around it. A derived room doesn't inherit its base room's floor.
 - **Who defines supplements, discounts and rounding?** Here only regional managers do, since that
@@ -20,6 +31,7 @@
 7. Only a hotel's regional managers settle its collisions and set its floors, and only its staff
    see its prices. Only its managers paint them, or see what lies behind them.
 8. A held cell stays held until it's settled, and a settlement changes only the cells that it names.
+9. Each amount has the version that wrote it, and that version's event covers all that it repriced.
 
 ## Other rules
 - An edit touches a cell even if it leaves the amount the same. A manager's own edits collide like
@@ -35,6 +47,9 @@
   percentage on top of the other edit.
 - A settlement is refused whole, with 409, if any of its cells was painted after its `base_version`.
   A collision that's fully settled gets 404.
+- A settlement ignores the cells that it names and that aren't held, even in an unknown room. If
+  that leaves none, it gets 409.
+- An edit or a floor whose `weekdays` match none of its dates is accepted, and changes no price.
 - An amount may be painted below a floor. Only the selling price is lifted, to exactly the floor,
   even if that's off the plan's rounding. Percentages and derived rooms use the painted amount.
 - The latest floor replaces an earlier one, even if it's lower.
@@ -42,4 +57,4 @@
 - A room can't be removed, or switch between painted and derived.
 - A hotel always has a regional manager. Hotels and accounts can't be deleted.
 - A retry with an `Idempotency-Key` gets 409, and not the first reply, if its sender has since been
-  dismissed or given another role.
+  dismissed or given another role at any hotel, or if that reply was over 1 MiB.
