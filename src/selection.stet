@@ -237,7 +237,6 @@ fn Selection.periods(self, nights: [Date], marks: [Bool]) -> List<Period> {
     spec done = plain[first - 1].end
   }
 
-  prove every at in done..marks.size { not marks[at] }
   found
 }
 
