@@ -4,29 +4,14 @@
 - **Should the server notice a restore from a backup?** Here it doesn't, and gives the lost
   versions' numbers to new changes. A sales system that keeps its `since` then misses prices, and
   may sell below a floor. The alternative is a token in place of each version number in the API.
-- **Should one manager's use of the disk be limited?** Here it isn't, since an admin appoints them.
-  In the largest hotel, an edit of one room for 1,100 nights stores 1 MB or more, and ten can be
-  sent each second. A full disk stops every hotel's edits. The alternative is a daily quota.
-- **Is a discount rounded to the cent before the plan's rounding?** Here it is, so that each part of
-  an explanation is whole cents. So 111.11 less 10%, rounded down to 1.00, sells at 100.00.
-  Rounding the exact 99.999 would give 99.00.
-- **Who may have an account?** Here anyone can sign up, though they see nothing until they're
-  hired. A password can't be changed or reset, and an admin can't be removed.
-- **What does a floor belong to?** Here it belongs to a room and a night, and covers every rate
-  plan, so a new plan can't get around it. A derived room doesn't inherit its base room's floor.
-- **Who defines supplements, discounts and rounding?** Here only regional managers do, since that
-  moves every night's price at once.
-- **May past nights be changed?** Here they may, since the spec gives a hotel no time zone.
-- **How long is history kept?** Here it's kept for good, on disk, since retries, old grids and
-  explanations rely on it.
-- **Which currency?** None is named. All of a hotel's amounts are in one, with two decimal places.
 
 ## Rules that must always hold
 1. My edit never overwrites a price that I haven't seen.
 2. A collision holds back only the nights and rooms that both edits touched. The rest applies.
 3. A retried percentage increase applies once.
-4. No price falls below its floor.
-5. Each price can be explained to the cent.
+4. No price falls below its floor. A room that inherits its base's floor never sells below that
+   floor or its own.
+5. A past version's prices never change, and each price at any version is explained to the cent.
 6. A sales system that fetches the changes gets every changed price, and no others.
 7. Only a hotel's regional managers settle its collisions and set its floors, and only its staff
    see its prices. Only its managers paint them, or see what lies behind them.
@@ -53,8 +38,26 @@
 - An amount may be painted below a floor. Only the selling price is lifted, to exactly the floor,
   even if that's off the plan's rounding. Percentages and derived rooms use the painted amount.
 - The latest floor replaces an earlier one, even if it's lower.
+- A floor is set on a room and a night, and covers every plan.
+- While a derived room's `inherits_floor` is true, its floor on a night is the higher of its own and
+  its current base's, or whichever exists. The supplement isn't added to the floor.
+- An explanation's `floor` names the `room` on which it was set, which on a tie is the room itself.
+  The grid shows floors only where they were set.
+- A room's `PUT` that leaves out `inherits_floor`, or sends null, makes it true for a derived room.
+  A painted room may send false, and gets 400 for true. A room that was saved before the setting
+  existed has it false until it's put again.
+- A discount is rounded to the cent before the plan's rounding. So 111.11 less 10%, rounded down to
+  1.00, sells at 100.00.
 - Half a cent, or half a rounding step, goes up. A price never rounds to less than one step.
 - A room can't be removed, or switch between painted and derived.
+- Only regional managers define rooms and plans.
+- Past nights may be changed.
+- History is kept for good, and there's no quota on the disk that a manager or a hotel uses.
+- All of a hotel's amounts are in one unnamed currency, with two decimal places.
 - A hotel always has a regional manager. Hotels and accounts can't be deleted.
+- Anyone may sign up, though they see nothing until they're hired.
+- A new password ends its member's old one and all their earlier tokens, and leaves their roles. A
+  wrong old password gets 403, and a new one that joining would refuse gets 400. Neither changes
+  anything.
 - A retry with an `Idempotency-Key` gets 409, and not the first reply, if its sender has since been
   dismissed or given another role at any hotel, or if that reply was over 1 MiB.
