@@ -1,6 +1,9 @@
 import tasks
 import server/scenarios { Reply }
-import ./scenes { TestHotel, furnished_hotel, june, priced_hotel, with_server }
+import ./scenes {
+  TestHotel, back_up, bargain_hotel, furnished_hotel, june, october_1, priced_hotel, restore, since,
+  with_server,
+}
 
 fn fetched(hotel: TestHotel, query: Str) -> Reply { hotel.sales.get("{hotel.path}/prices?{query}") }
 
@@ -9,6 +12,10 @@ fn lines(reply: Reply) -> List<Text> {
     names = ["night", "room", "plan"].map(field => reply.text_at("prices.{i}.{field}"))
     "{names.join(" ")} {reply.json_at("prices.{i}.price")}"
   })
+}
+
+fn is_history_changed(reply: Reply) -> Bool {
+  reply.status() == 409 and reply.text_at("error") == "history_changed"
 }
 
 test "a sales system gets the derived prices that moved, and not those that rounding kept"
@@ -133,5 +140,33 @@ test "whatever fails, a version that was fetched isn't given to another change" 
       expect lines(fetched(hotel, "since={reply.int_at("version")}"))
         == ["2027-06-09 twin flex 120.00", "2027-06-09 twin saver 120.00"]
     }
+  })
+}
+
+test "a sales system that fetched a version which a restore lost is told to start again"
+    with scenarios {
+  with_server(() => {
+    hotel = bargain_hotel()
+    (backup, kept) = (back_up(), fetched(hotel, ""))
+    _ = hotel.set_floors(october_1("double"), "90")
+    lost = fetched(hotel, since(kept))
+
+    restore(backup)
+    expect hotel.set_floors(october_1("double"), "120").int_at("version") == 6
+    expect is_history_changed(fetched(hotel, since(lost)))
+  })
+}
+
+test "a fetch of a version that a restore lost can't go on to its next page" with scenarios {
+  with_server(() => {
+    hotel = furnished_hotel()
+    years = `{"rooms":["twin"],"from":"2024-07-01","through":"2027-06-30"}`
+    backup = back_up()
+    _ = hotel.paint(hotel.ann, "years", 5, years, `{"set":100}`)
+    next_page = "cursor={fetched(hotel, "").text_at("next")}"
+
+    restore(backup)
+    expect hotel.paint(hotel.ann, "years", 5, years, `{"set":200}`).int_at("version") == 6
+    expect is_history_changed(fetched(hotel, next_page))
   })
 }

@@ -1,9 +1,20 @@
 // Helpers for the tests that run the real server on a simulated network, disk and clock.
-import server/scenarios { Reply, TestClient, anonymous, as_user }
+import server/scenarios { Reply, TestClient, anonymous, as_user, kill, main_host, start }
 import ./main
 
 pub fn with_server(scene: fn()) {
   scenarios.run(main.main, settings: ["ADMIN_NAME=admin", "ADMIN_PASSWORD=a long password"], scene)
+}
+
+// The server's files, by their paths.
+pub type Backup = Map<Text, List<u8>>
+
+pub fn back_up() -> Backup { main_host().edit_disk(disk => copy disk.files) }
+
+pub fn restore(backup: Backup) {
+  kill()
+  main_host().edit_disk(disk => { disk.files = backup })
+  start([])
 }
 
 pub fn log_in_admin() -> TestClient {
@@ -95,6 +106,34 @@ pub fn priced_hotel(name: Str = "seaview") -> TestHotel {
   opening = hotel.paint(hotel.ann, "opening", 5, june(["double", "twin"], 1, 30), `{"set":100}`)
   expect opening.status() == 201
   hotel
+}
+
+// A hotel at version 5, where the double is 12.00 on October 1, and nothing else is painted.
+pub fn bargain_hotel() -> TestHotel {
+  hotel = staffed_hotel()
+  definitions = [
+    ("rooms/double", `{}`),
+    ("rooms/suite", `{"base":"double","supplement":45.50}`),
+    ("plans/flex", `{}`),
+    ("plans/saver", saver),
+  ]
+
+  for (path, body) in definitions {
+    expect hotel.regional.put("{hotel.path}/{path}", body).status() == 200
+  }
+
+  expect hotel.paint(hotel.ann, "typo", 4, october_1("double"), `{"set":12}`).status() == 201
+  hotel
+}
+
+pub fn october_1(room: Str) -> Text {
+  object("'rooms':['{room}'],'from':'2027-10-01','through':'2027-10-01'")
+}
+
+// The query for the changes that follow a page of prices.
+pub fn since(page: Reply) -> Text {
+  mark = if page.contains(`"mark"`) { "&mark={page.text_at("mark")}" } else { "" }
+  "since={page.int_at("version")}{mark}"
 }
 
 // The amount that's painted in a room on a day of June.
