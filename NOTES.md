@@ -1,9 +1,7 @@
 # Notes
 
 ## Open questions
-- **Should the server notice a restore from a backup?** Here it doesn't, and gives the lost
-  versions' numbers to new changes. A sales system that keeps its `since` then misses prices, and
-  may sell below a floor. The alternative is a token in place of each version number in the API.
+None.
 
 ## Rules that must always hold
 1. My edit never overwrites a price that I haven't seen.
@@ -12,7 +10,8 @@
 4. No price falls below its floor. A room that inherits its base's floor never sells below that
    floor or its own.
 5. A past version's prices never change, and each price at any version is explained to the cent.
-6. A sales system that fetches the changes gets every changed price, and no others.
+6. A sales system that fetches the changes gets every changed price, and no others. If it sends its
+   marks, that holds even across a restore, or else it's told to start again.
 7. Only a hotel's regional managers settle its collisions and set its floors, and only its staff
    see its prices. Only its managers paint them, or see what lies behind them.
 8. A held cell stays held until it's settled, and a settlement changes only the cells that it names.
@@ -50,6 +49,10 @@
   1.00, sells at 100.00.
 - Half a cent, or half a rounding step, goes up. A price never rounds to less than one step.
 - A room can't be removed, or switch between painted and derived.
+- A mark that isn't that of version `since` gets 409 `history_changed`, even if it's another live
+  version's. An empty mark counts as none, and beside a cursor, `since` and `mark` are ignored.
+- A cursor that was given out before there were marks works while the version that it leads to is
+  also that old. Otherwise it gets 409 `history_changed`.
 - Only regional managers define rooms and plans.
 - Past nights may be changed.
 - History is kept for good, and there's no quota on the disk that a manager or a hotel uses.

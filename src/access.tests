@@ -1,9 +1,9 @@
 // The first two tests find every route by themselves, including any that's added later.
 import server/access_test { Customer }
 import server/request_search
-import server/scenarios { TestClient, anonymous }
+import server/scenarios { Reply, TestClient, anonymous }
 import ./scenes {
-  TestHotel, disputed_hotel, hire, june, log_in_admin, priced_hotel, sign_up, with_server,
+  TestHotel, disputed_hotel, hire, june, log_in_admin, priced_hotel, sign_up, since, with_server,
 }
 
 fn set_up_hotel(name: Str) -> Customer {
@@ -11,7 +11,10 @@ fn set_up_hotel(name: Str) -> Customer {
   (spare, spare_id) = hire(admin, hotel.path, "{name}-spare", "regional_manager")
   _ = hotel.paint(hotel.ann, "{name}-edit", 8, june(["twin"], 1, 9, ["sat"]), `{"add":5}`)
   _ = hotel.regional.put("{hotel.path}/plans/{name}-plan", `{}`)
-  _ = hotel.regional.get("{hotel.path}/prices?cursor=6_9_2027-06-12_2027-06-13")
+  for query in [since(hotel.sales.get("{hotel.path}/prices")), "cursor={hotel.cursor(6, 10)}"] {
+    expect hotel.regional.get("{hotel.path}/prices?{query}").status() == 200
+  }
+
   _ = hotel.set_floors(june(["suite"], 12, 13), "140")
   for path in [
     "grid?from=2027-06-12&through=2027-06-13", "collisions/raise", "prices/2027-06-12/suite/saver",
@@ -43,12 +46,20 @@ test "no sequence of requests breaks a rule" (seed: request_search.Seed) with sc
 
 // What a client is told by each route about a hotel's rates. Add any new route here. `two_worlds`
 // would find them itself, but runs out of memory on this server.
-fn replies_to(client: TestClient, hotel: TestHotel) -> List<Text> {
-  reads = [
-    "rates", "grid?from=2027-06-12&through=2027-06-13",
-    "grid?from=2027-06-12&through=2027-06-13&version=7", "collisions", "collisions/secret",
-    "prices", "prices?since=6", "prices?since=7", "prices?cursor=6_7_2027-06-12_2027-06-13",
-    "prices/2027-06-12/double/saver", "staff",
+fn replies_to(client: TestClient, hotel: TestHotel, cursor: Str) -> List<Text> {
+  reads: List<Text> = [
+    "rates",
+    "grid?from=2027-06-12&through=2027-06-13",
+    "grid?from=2027-06-12&through=2027-06-13&version=7",
+    "collisions",
+    "collisions/secret",
+    "prices",
+    "prices?since=6",
+    "prices?since=7",
+    "prices?cursor={cursor}",
+    "prices?since=6&mark=junk",
+    "prices/2027-06-12/double/saver",
+    "staff",
   ]
 
   var replies = reads.map(rest => client.get("{hotel.path}/{rest}"))
@@ -62,24 +73,32 @@ fn replies_to(client: TestClient, hotel: TestHotel) -> List<Text> {
   replies.push(client.put("{hotel.path}/rooms/attic", `{"base":"loft"}`))
   replies.push(client.put("{hotel.path}/plans/flex", `{}`))
   replies.push(client.delete("{hotel.path}/plans/saver"))
-  replies.map(reply => "{reply.status()} {reply.body}")
+  replies.map(reply => "{reply.status()} {with_mark_hidden(reply)}")
+}
+
+// No two hotels have the same marks, so only their sizes can be compared.
+fn with_mark_hidden(reply: Reply) -> Text {
+  if not reply.contains(`"mark"`) { return reply.body }
+  mark = reply.text_at("mark")
+  reply.body.replace(mark, "x".repeat(mark.size))
 }
 
 test "to an outsider, a hotel is like one that doesn't exist, whatever its rates" with scenarios {
   with_server(() => {
     (hotel, rival) = (priced_hotel(), priced_hotel("rival"))
     outsiders = [rival.regional, rival.sales, sign_up("stranger").0, anonymous()]
-    before = outsiders.map(client => replies_to(client, hotel))
+    cursor = hotel.cursor(5, 6)
+    before = outsiders.map(client => replies_to(client, hotel, cursor))
 
     cells = june(["double"], 12, 13)
     expect hotel.paint(hotel.ann, "secret", 5, cells, `{"set":77}`).int_at("held.size") == 1
     expect hotel.paint(hotel.ann, "sale", 7, cells, `{"set":66}`).status() == 201
     expect hotel.regional.put("{hotel.path}/rooms/loft", `{}`).status() == 200
     expect hotel.regional.delete("{hotel.path}/plans/saver").status() == 200
-    expect outsiders.map(client => replies_to(client, hotel)) == before
+    expect outsiders.map(client => replies_to(client, hotel, cursor)) == before
 
     nowhere = TestHotel { ..hotel, path: "/hotels/nowhere" }
-    expect outsiders.map(client => replies_to(client, nowhere)) == before
+    expect outsiders.map(client => replies_to(client, nowhere, cursor)) == before
 
     // Neither edits' ids nor versions are shared between hotels.
     expect rival.paint(rival.ann, "secret", 6, cells, `{"set":88}`).int_at("version") == 7
@@ -89,14 +108,18 @@ test "to an outsider, a hotel is like one that doesn't exist, whatever its rates
 test "a sales system can't tell what lies behind its prices" with scenarios {
   with_server(() => {
     (quiet, busy, cells) = (priced_hotel("quiet"), priced_hotel("busy"), june(["double"], 12, 13))
-    for _ in 0..3 { _ = quiet.set_floors(cells, "null") }
+    _ = quiet.set_floors(cells, "null")
+    quiet_cursor = quiet.cursor(6, 7)
+    for _ in 0..2 { _ = quiet.set_floors(cells, "null") }
 
     // None of these moves a price.
     _ = busy.paint(busy.ann, "secret", 5, cells, `{"set":77}`)
+    busy_cursor = busy.cursor(6, 7)
     _ = busy.set_floors(cells, "40")
     _ = busy.regional.put("{busy.path}/rooms/loft", `{}`)
 
-    expect replies_to(quiet.sales, quiet) == replies_to(busy.sales, busy)
-    expect replies_to(quiet.ann, quiet).first() != replies_to(busy.ann, busy).first()
+    expect replies_to(quiet.sales, quiet, quiet_cursor) == replies_to(busy.sales, busy, busy_cursor)
+    expect replies_to(quiet.ann, quiet, quiet_cursor).first()
+      != replies_to(busy.ann, busy, busy_cursor).first()
   })
 }

@@ -29,10 +29,11 @@ pub fn add_routes(edit router: http.Router<Text>) {
 // about the same `until`, whatever is edited meanwhile.
 data Comparison { since: Version, until: Version, from: Date, through: Date }
 
-fn Comparison.cursor(self) -> Text { "{@since}_{@until}_{@from}_{@through}" }
+// `mark` is that of `until`.
+fn Comparison.cursor(self, mark: Str) -> Text { "{@since}_{@until}_{@from}_{@through}.{mark}" }
 
-fn Comparison.from_cursor(cursor: Str) -> Comparison? {
-  [since, until, first, last] = cursor.split('_').list() else return none
+fn Comparison.parse(text: Str) -> Comparison? {
+  [since, until, first, last] = text.split('_').list() else return none
   Comparison {
     since: try Version.of(try since.to_int()),
     until: try Version.of(try until.to_int()),
@@ -43,6 +44,7 @@ fn Comparison.from_cursor(cursor: Str) -> Comparison? {
 
 data Wanted is http.Query {
   since: Version = 0,
+  mark: Text? = none,
   from: Date = earliest_date,
   through: Date = latest_date,
   cursor: Text? = none,
@@ -51,14 +53,18 @@ data Wanted is http.Query {
 data PriceView { night: Date, room: Text, plan: Text, price: Money? }
 PriceView is Json { writes_null = true }
 
-data PricePage is Json { version: Int, prices: List<PriceView>, next: Text? = none }
+data PricePage is Json { version: Int, mark: Text, prices: List<PriceView>, next: Text? = none }
 
 fn fetch(caller: SignedIn<Text>, request: Request, hotel: Str, wanted: Wanted) -> PricePage {
   database.read(request, state => {
     pass = access.admit(state, caller, hotel, :see_prices)
     asked = if wanted.cursor is some(cursor) {
-      error.check_field("cursor", Comparison.from_cursor(cursor), "isn't from an earlier page")
+      (text, mark) = cursor.cut('.')
+      resumed = error.check_field("cursor", Comparison.parse(text), "isn't from an earlier page")
+      check_history(state.ledger, pass, resumed.until, mark)
+      resumed
     } else {
+      if wanted.mark is some(mark) { check_history(state.ledger, pass, wanted.since, mark) }
       until = state.ledger.version(pass)
       Comparison { since: wanted.since, until, from: wanted.from, through: wanted.through }
     }
@@ -67,6 +73,15 @@ fn fetch(caller: SignedIn<Text>, request: Request, hotel: Str, wanted: Wanted) -
     state.ledger.check_version(pass, max(asked.since, asked.until))
     page_of(state.ledger, pass, narrowed(state.ledger, pass, asked))
   })
+}
+
+fn check_history(book: Ledger, pass: Pass, version: Version, mark: Str?) {
+  if not book.still_has(pass, version, mark) {
+    fail error.conflict(
+      "The hotel doesn't have that version now. Replace all your prices by a full fetch.",
+      code: "history_changed",
+    )
+  }
 }
 
 // Leaves out the nights before and after all that was edited, so that a frequent poll reads little.
@@ -88,10 +103,11 @@ fn narrowed(book: Ledger, pass: Pass, asked: Comparison) -> Comparison {
 fn page_of(book: Ledger, pass: Pass, asked: Comparison) -> PricePage {
   (old_catalog, new_catalog) = (book.catalog(pass, asked.since), book.catalog(pass, asked.until))
   same_catalog = old_catalog == new_catalog
-  var page = PricePage { version: asked.until, prices: [] }, start = asked.from, nights_read = 0
+  var page = PricePage { version: asked.until, mark: book.mark(pass, asked.until), prices: [] }
+  var start = asked.from, nights_read = 0
   while book.first_night_from(pass, start) is some(date) and date <= asked.through {
     if page.prices.size >= page_prices or nights_read == page_nights {
-      page.next = Comparison { ..asked, from: date }.cursor()
+      page.next = Comparison { ..asked, from: date }.cursor(page.mark)
       break
     }
 

@@ -1,8 +1,8 @@
 import tasks
-import server/scenarios { Reply }
+import server/scenarios { Reply, checkpoint, kill, move_clock, start }
 import ./scenes {
-  TestHotel, back_up, bargain_hotel, furnished_hotel, june, october_1, priced_hotel, restore, since,
-  with_server,
+  TestHotel, back_up, bargain_hotel, furnished_hotel, june, object, october_1, priced_hotel,
+  restore, since, staffed_hotel, with_server,
 }
 
 fn fetched(hotel: TestHotel, query: Str) -> Reply { hotel.sales.get("{hotel.path}/prices?{query}") }
@@ -24,7 +24,8 @@ test "a sales system gets the derived prices that moved, and not those that roun
     hotel = priced_hotel()
     expect fetched(hotel, "").int_at("prices.size") == 180
     expect fetched(hotel, "from=2027-06-02&through=2027-06-03").int_at("prices.size") == 12
-    expect fetched(hotel, "since=6").body == `{"version":6,"prices":[]}`
+    mark = fetched(hotel, "").text_at("mark")
+    expect fetched(hotel, "since=6").body == object("'version':6,'mark':'{mark}','prices':[]")
 
     _ = hotel.paint(hotel.ann, "nudge", 6, june(["double"], 9, 9), `{"add":1}`)
     expect lines(fetched(hotel, "since=6"))
@@ -74,7 +75,8 @@ test "a fetch from a version or a cursor that was never given out is refused" wi
   with_server(() => {
     hotel = priced_hotel()
     expect fetched(hotel, "since=7").text_at("error") == "unknown_version"
-    expect fetched(hotel, "cursor=0_7_2027-06-01_2027-06-30").text_at("error") == "unknown_version"
+    expect is_history_changed(fetched(hotel, "cursor=0_7_2027-06-01_2027-06-30"))
+    expect fetched(hotel, "cursor={hotel.cursor(7, 6)}").text_at("error") == "unknown_version"
     expect fetched(hotel, "cursor=junk").status() == 400
     expect fetched(hotel, "from=2027-06-02&through=2027-06-01").status() == 400
   })
@@ -152,8 +154,52 @@ test "a sales system that fetched a version which a restore lost is told to star
     lost = fetched(hotel, since(kept))
 
     restore(backup)
+    expect is_history_changed(fetched(hotel, since(lost)))
     expect hotel.set_floors(october_1("double"), "120").int_at("version") == 6
     expect is_history_changed(fetched(hotel, since(lost)))
+
+    caught_up = fetched(hotel, since(kept))
+    expect lines(caught_up).size == 2 and lines(caught_up).all(line => line.ends_with(" 120.00"))
+    kill()
+    start([])
+    expect lines(fetched(hotel, since(caught_up))).is_empty()
+  })
+}
+
+test "a lost version is told from one by the same author in the same millisecond" with scenarios {
+  with_server(() => {
+    (hotel, backup) = (bargain_hotel(), back_up())
+    (noon, path) = (checkpoint().at + 3h.ms(), "{hotel.path}/prices/2027-10-01/double/flex")
+    var pages = List<Reply>(), times = List<Text>()
+    for amount in ["90", "120"] {
+      restore(backup)
+      move_clock(Duration.from_ms(noon - checkpoint().at))
+      _ = hotel.set_floors(october_1("double"), amount)
+      pages.push(fetched(hotel, ""))
+      times.push(hotel.ann.get(path).text_at("floor.at"))
+    }
+
+    expect times[0] == times[1]
+    expect is_history_changed(fetched(hotel, since(pages[0])))
+  })
+}
+
+test "a mark is good for just its own version of its own hotel, even an empty one" with scenarios {
+  with_server(() => {
+    (hotel, rival) = (staffed_hotel(), staffed_hotel("rival"))
+    empty = fetched(hotel, "")
+    expect is_history_changed(fetched(rival, since(empty)))
+
+    _ = hotel.regional.put("{hotel.path}/rooms/twin", `{}`)
+    later = fetched(hotel, since(empty))
+    expect later.int_at("version") == 1
+    for query in [
+      "since=1&mark={empty.text_at("mark")}",
+      "mark={later.text_at("mark")}",
+      "since=1&mark=junk",
+    ] {
+      expect is_history_changed(fetched(hotel, query))
+    }
   })
 }
 

@@ -7,8 +7,10 @@
 // which its caller was admitted.
 part ledger_rules
 
+import codec
 import error
 import json { Json }
+import sha256
 import time { Date }
 import server/store { OnDisk, Table }
 import ./access { Pass, Role }
@@ -87,7 +89,8 @@ pub fn Cause.reach(self) -> Selection? {
   }
 }
 
-pub data Event { author: Text, at: Moment, cause: Cause }
+// The `nonce` is random. It's none for a version that was saved before there were marks.
+pub data Event { author: Text, at: Moment, cause: Cause, nonce: Text? = none }
 
 // Each key begins with the hotel.
 pub type Ledger {
@@ -120,11 +123,33 @@ pub fn Ledger.version_or_latest(self, pass: Pass, wanted: Version?) -> Version {
   version
 }
 
+// After a restore from a backup, the numbers of the lost versions are used again, but their marks
+// aren't. A version is only ever kept along with all those before it, so its mark vouches for them
+// too. The author and the time tell apart those that have no nonce, and the hash hides both.
+pub fn Ledger.mark(self, pass: Pass, version: Version) -> Text {
+  var identity = "{pass.hotel} {version}"
+  if version > 0 {
+    event = @event(pass, version)
+    identity.add(" {event.author} {event.at.ms()} {event.nonce else ""}")
+  }
+
+  codec.hex(sha256.sha256(identity)[..16])
+}
+
+// Whether the hotel has the very version that `mark` came from. A client that was told of a version
+// before there were marks has none, and then the version has to be that old.
+pub fn Ledger.still_has(self, pass: Pass, version: Version, mark: Str?) -> Bool {
+  if version > @version(pass) { return false }
+  given = mark else return version == 0 or @event(pass, version).nonce is none
+  given == @mark(pass, version)
+}
+
 // Starts the hotel's next version. The rows that this change saves go under it.
 pub fn Ledger.advance(edit self, pass: Pass, at: Moment, take cause: Cause) -> Version {
   version = @version(pass) + 1
   @versions.put(pass.hotel, version)
-  @events.insert((pass.hotel, version), Event { author: pass.member, at, cause })
+  nonce = codec.hex(Random.bytes(16))
+  @events.insert((pass.hotel, version), Event { author: pass.member, at, cause, nonce })
   version
 }
 

@@ -131,10 +131,7 @@ pub fn october_1(room: Str) -> Text {
 }
 
 // The query for the changes that follow a page of prices.
-pub fn since(page: Reply) -> Text {
-  mark = if page.contains(`"mark"`) { "&mark={page.text_at("mark")}" } else { "" }
-  "since={page.int_at("version")}{mark}"
-}
+pub fn since(page: Reply) -> Text { "since={page.int_at("version")}&mark={page.text_at("mark")}" }
 
 // The amount that's painted in a room on a day of June.
 pub fn TestHotel.amount(self, room: Str, day: Int) -> Text {
@@ -168,6 +165,12 @@ pub fn TestHotel.with_key(self, key: Str) -> TestHotel {
 }
 
 pub fn TestHotel.version(self) -> Int { @ann.get("{@path}/rates").int_at("version") }
+
+// A cursor for June 12 and 13, with the mark of the hotel's latest version.
+pub fn TestHotel.cursor(self, from_version: Int, to_version: Int) -> Text {
+  mark = @sales.get("{@path}/prices?through=2000-01-01").text_at("mark")
+  "{from_version}_{to_version}_2027-06-12_2027-06-13.{mark}"
+}
 
 pub fn TestHotel.name_of(self, member_id: Str) -> Text {
   listed = @ann.get("{@path}/staff")
