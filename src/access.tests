@@ -15,6 +15,8 @@ fn set_up_hotel(name: Str) -> Customer {
     expect hotel.regional.get("{hotel.path}/prices?{query}").status() == 200
   }
 
+  suite = `{"base":"double","supplement":45.50,"inherits_floor":true}`
+  _ = hotel.regional.put("{hotel.path}/rooms/suite", suite)
   _ = hotel.set_floors(june(["suite"], 12, 13), "140")
   for path in [
     "grid?from=2027-06-12&through=2027-06-13", "collisions/raise", "prices/2027-06-12/suite/saver",

@@ -1,6 +1,5 @@
 // A hotel's rooms and rate plans.
 import error
-import json { Json }
 import server/store
 import ./pricing { Plan, Supplement }
 
@@ -15,10 +14,10 @@ fn is_code(text: Str) -> Bool {
 }
 
 // A room is either painted, or derived: it follows a painted `base` room, plus a supplement.
-pub data Room { base: Code? = none, supplement: Supplement = 0 }
+// Rooms that were saved without `inherits_floor` are read with its default, so changing that would
+// move past prices.
+pub data Room { base: Code? = none, supplement: Supplement = 0, inherits_floor: Bool = false }
   where base is not none or supplement == 0, "needs a base to have a supplement"
-
-pub Room is Json
 
 pub type Catalog {
   pub readonly rooms: Map<Text, Room> = Map(),

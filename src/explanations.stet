@@ -34,7 +34,8 @@ data Entry {
   decision: grid.Decision?,
 }
 
-data FloorView { amount: Amount, version: Int, author: Text, at: Moment }
+// `room` is the one on which the floor was set.
+data FloorView { room: Text, amount: Amount, version: Int, author: Text, at: Moment }
 
 data Explanation is Json {
   version: Int,
@@ -61,9 +62,16 @@ fn explain(
     defined = book.catalog(pass, version)
     night = book.night(pass, date, version)
     breakdown = error.found(sheet.quote(defined, night, Rate { room, plan }))
-    floor = night.floors.get(room).map(cell => {
+    floor_room = sheet.floor_room(defined, night, room)
+    floor = night.floors.get(floor_room).map(cell => {
       event = book.event(pass, cell.version)
-      FloorView { amount: cell.amount, version: cell.version, author: event.author, at: event.at }
+      FloorView {
+        room: floor_room,
+        amount: cell.amount,
+        version: cell.version,
+        author: event.author,
+        at: event.at,
+      }
     })
 
     painted_room = defined.painted_room(room)

@@ -159,7 +159,7 @@ test "a sales system that fetched a version which a restore lost is told to star
     expect is_history_changed(fetched(hotel, since(lost)))
 
     caught_up = fetched(hotel, since(kept))
-    expect lines(caught_up).size == 2 and lines(caught_up).all(line => line.ends_with(" 120.00"))
+    expect lines(caught_up).size == 4 and lines(caught_up).all(line => line.ends_with(" 120.00"))
     kill()
     start([])
     expect lines(fetched(hotel, since(caught_up))).is_empty()

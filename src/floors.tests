@@ -1,5 +1,8 @@
 import server/scenarios { kill, start }
-import ./scenes { TestHotel, hire, june, log_in_admin, object, priced_hotel, with_server }
+import ./scenes {
+  TestHotel, all_at, bargain_hotel, hire, june, log_in_admin, object, october_1, priced_hotel,
+  with_server,
+}
 
 test "a regional manager sets and removes floors" with scenarios {
   with_server(() => {
@@ -60,5 +63,51 @@ test "a manager who is demoted or dismissed isn't sent a stored reply" with scen
     expect keyed.set_floors(june(["twin"], 1, 2), "90").status() == 200
     _ = admin.call(method, "{keyed.path}/staff/{id}", body)
     expect keyed.set_floors(june(["twin"], 1, 2), "90").text_at("error") == "already_done"
+  })
+}
+
+test "a suite is lifted to its base's floor, which the grid shows only on the base" with scenarios {
+  with_server(() => {
+    hotel = bargain_hotel()
+    _ = hotel.set_floors(october_1("double"), "90")
+    expect hotel.changes_since(5) == all_at(["double", "suite"], "90.00")
+
+    path = "{hotel.path}/prices/2027-10-01/suite/saver"
+    why = hotel.ann.get(path)
+    parts = ["painted", "supplement", "discount", "rounding", "lift_to_floor", "price"]
+    expect parts.map(name => why.json_at("breakdown.{name}"))
+      == ["12.00", "45.50", "-7.19", "-0.31", "40.00", "90.00"]
+    expect why.text_at("floor.room") == "double" and why.int_at("floor.version") == 6
+    expect hotel.ann.get("{path}?version=5").json_at("breakdown.price") == "50.00"
+
+    shown = hotel.ann.get("{hotel.path}/grid?from=2027-10-01&through=2027-10-01")
+    expect shown.json_at("nights.0.floors") == `{"double":{"amount":90.00,"version":6}}`
+  })
+}
+
+test "a suite has the higher of its own floor and its current base's, while it inherits"
+    with scenarios {
+  with_server(() => {
+    hotel = bargain_hotel()
+    (rita, rooms, suite) = (hotel.regional, "{hotel.path}/rooms", october_1("suite"))
+    _ = hotel.set_floors(october_1("double"), "90")
+    _ = hotel.set_floors(suite, "90")
+    expect hotel.changes_since(6).is_empty()
+    why = hotel.ann.get("{hotel.path}/prices/2027-10-01/suite/saver")
+    expect why.text_at("floor.room") == "suite" and why.int_at("floor.version") == 7
+    _ = hotel.set_floors(suite, "110")
+    expect hotel.changes_since(7) == all_at(["suite"], "110.00")
+    _ = hotel.set_floors(suite, "80")
+    expect hotel.changes_since(8) == all_at(["suite"], "90.00")
+
+    _ = rita.put("{rooms}/suite", `{"base":"double","supplement":45.50,"inherits_floor":false}`)
+    expect hotel.changes_since(9) == all_at(["suite"], "80.00")
+
+    _ = rita.put("{rooms}/twin", `{}`)
+    _ = hotel.paint(hotel.ann, "twin", 11, october_1("twin"), `{"set":20}`)
+    expect rita.put("{rooms}/suite", `{"base":"twin","supplement":45.50}`).int_at("version") == 13
+    expect hotel.changes_since(12).is_empty()
+    _ = hotel.set_floors(october_1("twin"), "100")
+    expect hotel.changes_since(13) == all_at(["suite", "twin"], "100.00")
   })
 }

@@ -60,12 +60,18 @@ table decision_for(verdict: Verdict) -> Str {
   :set_123_45 => `{"set":123.45}`
 }
 
+table Level | amount: Str | cents: Int {
+  removed   | "null"      | 0
+  low       | "120"       | 12_000
+  high      | "151.01"    | 15_101
+}
+
 // `behind` is how many versions old the grid is that the manager sees.
 type Action =
   | paint(behind: Few, block: Block, step: Step)
   | settle(collision: Few, behind: Few, block: Block?, verdict: Verdict)
-  | floor(block: Block, is_suite: Bool, is_set: Bool)
-  | redefine_suite(follows_twin: Bool, supplement: Few)
+  | floor(block: Block, is_suite: Bool, level: Level)
+  | redefine_suite(follows_twin: Bool, supplement: Few, inherits: Bool?)
   | toggle_saver
   | look_back(behind: Few, day: Day)
   | retry_edits
@@ -103,7 +109,8 @@ data Parts {
 }
 
 data Entry { version: Int, amount: Usd, edit_id: Text, decision: json.RawJson? }
-data Explanation is Json { breakdown: Parts, floor: Painted?, history: List<Entry> }
+data Floor { room: Text, amount: Usd }
+data Explanation is Json { breakdown: Parts, floor: Floor?, history: List<Entry> }
 
 // These are in order, and a place that's in two ranges comes twice.
 fn places_of(ranges: [Range]) -> List<Place> {
@@ -171,20 +178,22 @@ fn Pair.act(edit self, action: Action) {
     :settle(number, behind, block, verdict) => {
       @settle(@collided[number % @collided.size], @model.version() - behind, block, verdict)
     }
-    :floor(block, is_suite, is_set) => {
+    :floor(block, is_suite, level) => {
       cells = if is_suite { block.cells_in(["suite"]) } else { block.cells() }
-      expect @hotel.set_floors(cells, if is_set { "151.01" } else { "null" }).status() == 200
+      expect @hotel.set_floors(cells, level.amount).status() == 200
       for (room, day) in block.places() {
         place: Place = (if is_suite { "suite" } else { room }, day)
-        @model.floors[place] = if is_set { 15_101 } else { 0 }
+        @model.floors[place] = level.cents
       }
 
       @model.next_version([])
     }
-    :redefine_suite(follows_twin, whole) => {
+    :redefine_suite(follows_twin, whole, inherits) => {
       @model.suite_base = if follows_twin { "twin" } else { "double" }
       @model.supplement = whole * 100
-      room = object("'base':'{@model.suite_base}','supplement':{whole}")
+      @model.suite_inherits = inherits else true
+      setting = inherits.map(given => ",'inherits_floor':{given}") else ""
+      room = object("'base':'{@model.suite_base}','supplement':{whole}{setting}")
       expect @hotel.regional.put("{@hotel.path}/rooms/suite", room).status() == 200
       @model.next_version([])
     }
@@ -224,7 +233,7 @@ fn compare_explanations(hotel: TestHotel, then: Model, day: Int) {
     Parts { painted, supplement, discount, rounding, lift_to_floor, price } = why.breakdown
     expect [painted, supplement, discount, rounding, lift_to_floor].map(part => part.units) == parts
     expect price.units == parts.sum()
-    expect (why.floor?.amount.units else 0) == (then.floors.get((room, day)) else 0)
+    expect (why.floor?.room else room, why.floor?.amount.units else 0) == then.floor(room, day)
 
     writes = why.history.map((Entry { version, amount, edit_id, decision }) => {
       model.Write { version, cents: amount.units, edit_id, is_settlement: decision is not none }
@@ -314,7 +323,7 @@ test "they agree on two collisions that share cells, however those are settled" 
     :settle(1, 0, none, verdict),
     :settle(1, 0, none, verdict),
     :settle(0, 0, none, :accept),
-    :floor(part, true, true),
+    :floor(part, true, :high),
     :look_back(2, 4),
     :retry_edits,
   ]
@@ -325,10 +334,26 @@ test "they agree on two collisions that share cells, however those are settled" 
 test "they agree on floors for some weekdays, and on a suite that changes its base" with scenarios {
   days = Block { ..week, other_end: last_day }
   actions: List<Action> = [
-    :floor(Block { ..days, is_some_days: true }, each(false, true), true),
+    :floor(Block { ..days, is_some_days: true }, each(false, true), :high),
     :paint(0, Block { ..days, rooms: :twin }, :set_99_99),
-    :redefine_suite(true, 3),
+    :redefine_suite(true, 3, none),
     :look_back(1, last_day),
+  ]
+
+  compare(actions.map(action => (action, true)))
+}
+
+test "they agree on each pair of floors, as a suite stops inheriting and changes its base"
+    with scenarios {
+  doubles = Block { ..week, rooms: :double }
+  actions: List<Action> = [
+    :floor(doubles, false, each(Level.all)),
+    :floor(doubles, true, each(Level.all)),
+    :redefine_suite(false, 3, false),
+    :look_back(1, 2),
+    :redefine_suite(true, 3, true),
+    :look_back(1, 2),
+    :floor(Block { ..week, rooms: :twin }, false, :low),
   ]
 
   compare(actions.map(action => (action, true)))

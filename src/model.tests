@@ -26,6 +26,7 @@ pub data Model {
   floors: Map<Place, Int> = Map(),
   suite_base: Text = "double",
   supplement: Int = 4_550,
+  suite_inherits: Bool = true,
   has_saver: Bool = true,
 }
 
@@ -111,6 +112,13 @@ fn Model.source_of(self, room: Str, day: Int) -> Place {
   (if room == "suite" { @suite_base } else { room }, day)
 }
 
+// The room whose floor applies, and that floor, which is 0 if there's none.
+pub fn Model.floor(self, room: Str, day: Int) -> (Text, Int) {
+  own = @floors.get((room, day)) else 0
+  inherited = if @suite_inherits { @floors.get(@source_of(room, day)) else 0 } else { 0 }
+  if inherited > own { (@suite_base, inherited) } else { (room, own) }
+}
+
 // The painted amount, and what the supplement, discount, rounding and floor each add to it. "saver"
 // takes an eighth off, and rounds down to 5.00.
 pub fn Model.parts(self, sold: Sold) -> List<Int>? {
@@ -120,7 +128,7 @@ pub fn Model.parts(self, sold: Sold) -> List<Int>? {
   full = if room == "suite" { painted + @supplement } else { painted }
   discounted = if plan == "saver" { (full * 7 + 4) / 8 } else { full }
   rounded = if plan == "saver" { discounted / 500 * 500 } else { discounted }
-  floor = @floors.get((room, day)) else 0
+  (_, floor) = @floor(room, day)
   [painted, full - painted, discounted - full, rounded - discounted, max(floor - rounded, 0)]
 }
 

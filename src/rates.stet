@@ -5,7 +5,7 @@ import server/http { Request, Response, SignedIn }
 import server/verbs { Verbs }
 import ./access
 import ./catalog { Catalog, Code, Room }
-import ./pricing { Plan }
+import ./pricing { Plan, Supplement }
 import ./state { database }
 
 pub fn add_routes(edit router: http.Router<Text>) {
@@ -15,14 +15,36 @@ pub fn add_routes(edit router: http.Router<Text>) {
   router.write("DELETE /hotels/:hotel/plans/:code", remove_plan)
 }
 
-data RatesView is Json { version: Int, rooms: Map<Text, Room>, plans: Map<Text, Plan> }
+// A room as it's put and shown. Unlike a saved one, a derived room that's put without
+// `inherits_floor` does inherit.
+data RoomView { base: Code? = none, supplement: Supplement = 0, inherits_floor: Bool? = none }
+  where base is not none or supplement == 0, "needs a base to have a supplement",
+    base is not none or inherits_floor != some(true), "needs a base to inherit a floor"
+
+RoomView is Json
+
+fn RoomView.of(room: Room) -> RoomView {
+  inherits_floor: Bool? = if room.base is none { none } else { room.inherits_floor }
+  RoomView { base: room.base, supplement: room.supplement, inherits_floor }
+}
+
+fn RoomView.to_room(self) -> Room {
+  inherits_floor = @base is not none and (@inherits_floor else true)
+  Room { base: @base, supplement: @supplement, inherits_floor }
+}
+
+data RatesView is Json { version: Int, rooms: Map<Text, RoomView>, plans: Map<Text, Plan> }
+
+fn RatesView.of(version: Int, defined: Catalog) -> RatesView {
+  rooms = Map.of_pairs(defined.rooms.map((code, room) => (copy code, RoomView.of(room))))
+  RatesView { version, rooms, plans: defined.plans }
+}
 
 fn show(caller: SignedIn<Text>, request: Request, hotel: Str) -> RatesView {
   database.read(request, state => {
     pass = access.admit(state, caller, hotel, :see_workings)
     version = state.ledger.version(pass)
-    current = state.ledger.catalog(pass, version)
-    RatesView { version, rooms: current.rooms, plans: current.plans }
+    RatesView.of(version, state.ledger.catalog(pass, version))
   })
 }
 
@@ -31,9 +53,9 @@ fn put_room(
   request: Request,
   hotel: Str,
   code: Code,
-  room: Room,
+  room: RoomView,
 ) -> Response {
-  revise(caller, request, hotel, draft => draft.put_room(code, room))
+  revise(caller, request, hotel, draft => draft.put_room(code, room.to_room()))
 }
 
 fn put_plan(
@@ -62,6 +84,6 @@ fn revise(
     var draft = state.ledger.catalog(pass, version)
     change(edit draft)
     state.ledger.save_catalog(pass, draft)
-    http.json_of(200, RatesView { version, rooms: draft.rooms, plans: draft.plans })
+    http.json_of(200, RatesView.of(version, draft))
   })
 }

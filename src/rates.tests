@@ -1,12 +1,14 @@
 import server/scenarios
-import ./scenes { furnished_hotel, with_server }
+import ./scenes { furnished_hotel, object, with_server }
 
 test "a regional manager defines rooms and plans" with scenarios {
   with_server(() => {
     hotel = furnished_hotel()
     rates = hotel.ann.get("{hotel.path}/rates")
     expect rates.int_at("version") == 5
-    expect rates.json_at("rooms.suite") == `{"base":"double","supplement":45.50}`
+    expect rates.json_at("rooms.suite")
+      == `{"base":"double","supplement":45.50,"inherits_floor":true}`
+    expect rates.json_at("rooms.double") == `{"supplement":0.00}`
     expect hotel.ann.put("{hotel.path}/plans/mine", `{}`).status() == 403
     expect hotel.sales.get("{hotel.path}/rates").status() == 403
     expect not hotel.regional.delete("{hotel.path}/plans/saver").contains("saver")
@@ -23,6 +25,20 @@ test "a room derives only from a painted one, so there's never a cycle" with sce
     expect rita.put("{rooms}/double", `{"base":"twin"}`).text_at("error") == "room_kind"
     expect rita.put("{rooms}/suite", `{}`).text_at("error") == "room_kind"
     expect rita.put("{rooms}/loft", `{"supplement":5}`).status() == 400
+  })
+}
+
+test "only a derived room can inherit a floor" with scenarios {
+  with_server(() => {
+    hotel = furnished_hotel()
+    (rita, rooms) = (hotel.regional, "{hotel.path}/rooms")
+    expect rita.put("{rooms}/twin", `{"inherits_floor":true}`).status() == 400
+    expect rita.put("{rooms}/twin", `{"inherits_floor":false}`).json_at("rooms.twin")
+      == `{"supplement":0.00}`
+    for (sent, shown) in [("false", "false"), ("null", "true"), ("true", "true")] {
+      reply = rita.put("{rooms}/suite", object("'base':'twin','inherits_floor':{sent}"))
+      expect reply.json_at("rooms.suite.inherits_floor") == shown
+    }
   })
 }
 

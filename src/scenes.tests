@@ -167,6 +167,20 @@ pub fn TestHotel.with_key(self, key: Str) -> TestHotel {
 
 pub fn TestHotel.version(self) -> Int { @ann.get("{@path}/rates").int_at("version") }
 
+// The room, plan and price of each change since a version.
+pub fn TestHotel.changes_since(self, version: Int) -> List<Text> {
+  page = @sales.get("{@path}/prices?since={version}")
+  List.filled_by(page.int_at("prices.size"), i => {
+    names = ["room", "plan"].map(field => page.text_at("prices.{i}.{field}"))
+    "{names.join(" ")} {page.json_at("prices.{i}.price")}"
+  })
+}
+
+// What `changes_since` lists if these rooms now have one price under both plans.
+pub fn all_at(rooms: [Str], price: Str) -> List<Text> {
+  rooms.flat_map(room => ["flex", "saver"].map(plan => "{room} {plan} {price}"))
+}
+
 // A cursor for June 12 and 13, with the mark of the hotel's latest version.
 pub fn TestHotel.cursor(self, from_version: Int, to_version: Int) -> Text {
   mark = @sales.get("{@path}/prices?through=2000-01-01").text_at("mark")

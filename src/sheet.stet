@@ -1,6 +1,6 @@
 // One night's selling prices. They're worked out whenever they're read and never stored, so none
 // can lag behind its cell, its plan or its floor.
-import ./catalog { Catalog }
+import ./catalog { Catalog, Room }
 import ./grid { Night }
 import ./money { Amount, Money }
 import ./pricing { Breakdown, Plan, Supplement }
@@ -10,7 +10,7 @@ pub data Rate { room: Text, plan: Text }
 
 // Returns none if there's no such rate, or the cell that it derives from hasn't been painted.
 pub fn quote(defined: Catalog, night: Night, rate: Rate) -> Breakdown? {
-  claim if result is some(parts) { clears_floor(night, rate, parts.price) }
+  claim if result is some(parts) { clears_floors(defined, night, rate, parts.price) }
   claim (result is not none) == (ingredients(defined, night, rate) is not none)
   claim if result is some(parts) and ingredients(defined, night, rate) is some(given) {
     parts == pricing.derive(given.painted, given.supplement, given.plan, given.floor)
@@ -19,11 +19,24 @@ pub fn quote(defined: Catalog, night: Night, rate: Rate) -> Breakdown? {
   room = try defined.rooms.get(rate.room)
   plan = try defined.plans.get(rate.plan)
   cell = try night.cells.get(defined.painted_room(rate.room))
-  pricing.derive(cell.amount, room.supplement, plan, night.floors.get(rate.room)?.amount)
+  floor = night.floors.get(floor_room(defined, night, rate.room))
+  pricing.derive(cell.amount, room.supplement, plan, floor?.amount)
+}
+
+// The room whose floor this one is held to, which is itself unless it inherits a higher one.
+pub fn floor_room(defined: Catalog, night: Night, code: Str) -> Str {
+  claim night.floors.get(result)?.amount == highest_floor(defined, night, code)
+  claim if night.floors.get(code)?.amount == highest_floor(defined, night, code) { result == code }
+
+  room = defined.rooms.get(code) else return code
+  if not room.inherits_floor { return code }
+  base = room.base else return code
+  inherited = night.floors.get(base) else return code
+  if night.floors.get(code) is some(own) and own.amount >= inherited.amount { code } else { base }
 }
 
 pub fn prices(defined: Catalog, night: Night) -> Map<Rate, Money> {
-  claim every rate, price in result { clears_floor(night, rate, price) }
+  claim every rate, price in result { clears_floors(defined, night, rate, price) }
 
   // The price that's fetched is the price that's explained, and no rate is left out.
   claim every rate: Rate { result.get(rate) == quote(defined, night, rate)?.price }
@@ -65,13 +78,28 @@ spec fn ingredients(defined: Catalog, night: Night, rate: Rate) -> Ingredients? 
     painted: (try cell).amount,
     supplement: room.supplement,
     plan: try defined.plans.get(rate.plan),
-    floor: night.floors.get(rate.room)?.amount,
+    floor: highest_floor(defined, night, rate.room),
   }
 }
 
-spec fn clears_floor(night: Night, rate: Rate, price: Money) -> Bool {
+spec fn highest_floor(defined: Catalog, night: Night, code: Str) -> Amount? {
+  own = night.floors.get(code)?.amount
+  some(Room { base: some(base), inherits_floor: true, .. }) =
+    defined.rooms.get(code) else return own
+  inherited = night.floors.get(base)?.amount else return own
+  max(own else inherited, inherited)
+}
+
+// This doesn't choose between the two floors, so it holds whichever is higher.
+spec fn clears_floors(defined: Catalog, night: Night, rate: Rate, price: Money) -> Bool {
+  room = defined.rooms.get(rate.room) else return false
   price > 0
-    and if night.floors.get(rate.room) is some(floor) { price >= floor.amount } else { true }
+    and clears_floor_of(night, rate.room, price)
+    and if room.inherits_floor and room.base is some(base) { clears_floor_of(night, base, price) }
+}
+
+spec fn clears_floor_of(night: Night, room: Str, price: Money) -> Bool {
+  if night.floors.get(room) is some(floor) { price >= floor.amount } else { true }
 }
 
 // The rates whose prices differ, each with its new price, or none if it's no longer sold.

@@ -3,7 +3,7 @@ import ./pricing { Plan }
 
 fn rate_of(room: Str) -> Rate { Rate { room, plan: "half" } }
 
-test "a derived room follows its base's painted amount, and has its own floor" {
+test "a derived room follows its base's painted amount, and has its own floor if it doesn't inherit" {
   var defined = Catalog(), night = Night {}
   defined.put_room("double", Room {})
   defined.put_room("suite", Room { base: "double", supplement: 40 })

@@ -3,7 +3,7 @@
 // on the double as version 6, and the other a floor of 120.
 import server/scenarios { Reply, as_user }
 import ./main
-import ./scenes { TestHotel, log_in, october_1, restore, since }
+import ./scenes { TestHotel, all_at, log_in, october_1, restore, since }
 
 const floor_90: [u8] = embed "../test/old_data/floor_90.journal"
 const floor_120: [u8] = embed "../test/old_data/floor_120.journal"
@@ -41,5 +41,20 @@ test "a fetch goes on across the upgrade, but not to a version that came after i
     expect hotel.set_floors(october_1("double"), "120").int_at("version") == 7
     expect fetched(hotel, "cursor=0_6_2027-10-01_9999-12-31").json_at("prices.0.price") == "90.00"
     expect fetched(hotel, "cursor=0_7_2027-10-01_9999-12-31").text_at("error") == "history_changed"
+  })
+}
+
+test "the upgrade moves no price, and an old suite inherits once it's put again" with scenarios {
+  with_upgraded_server(() => {
+    hotel = open_hotel(floor_90)
+    rates = hotel.ann.get("{path}/rates")
+    expect rates.int_at("version") == 6 and rates.json_at("rooms.suite.inherits_floor") == "false"
+    expect hotel.changes_since(0)
+      == ["double flex 90.00", "double saver 90.00", "suite flex 57.50", "suite saver 50.00"]
+
+    _ = hotel.regional.put("{path}/rooms/suite", `{"base":"double","supplement":45.50}`)
+    expect hotel.changes_since(6) == all_at(["suite"], "90.00")
+    why = hotel.ann.get("{path}/prices/2027-10-01/suite/saver?version=6")
+    expect why.json_at("breakdown.price") == "50.00" and not why.contains(`"floor"`)
   })
 }
