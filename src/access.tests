@@ -1,7 +1,7 @@
 // The first two tests find every route by themselves, including any that's added later.
 import server/access_test { Customer }
 import server/request_search
-import server/scenarios { Reply, TestClient, anonymous }
+import server/scenarios { Reply, TestClient, anonymous, as_user }
 import ./scenes {
   TestHotel, disputed_hotel, hire, june, log_in_admin, priced_hotel, sign_up, since, with_server,
 }
@@ -25,8 +25,10 @@ fn set_up_hotel(name: Str) -> Customer {
   }
 
   _ = hotel.settle("raise", 8, `"accept"`, june(["double"], 12, 12, ["sat"]))
+  passwords = `{"old_password":"a long password","new_password":"another long one"}`
+  bo = as_user("{name}-bo").with_login(hotel.bo.post("/password", passwords))
   Customer {
-    people: [hotel.regional, hotel.ann, hotel.bo, hotel.sales],
+    people: [hotel.regional, hotel.ann, bo, hotel.sales],
     staff: [admin],
     staff_only: ["POST /hotels", "PUT DELETE /hotels/:hotel/staff/:member"],
     refused: [

@@ -17,11 +17,11 @@ pub fn restore(backup: Backup) {
   start([])
 }
 
-pub fn log_in(name: Str, password: Str = "a long password") -> Reply {
+pub fn log_in_as(name: Str, password: Str = "a long password") -> Reply {
   anonymous().post("/login", "name={name}&password={password.percent_encode()}", :form)
 }
 
-pub fn log_in_admin() -> TestClient { as_user("admin").with_login(log_in("admin")) }
+pub fn log_in_admin() -> TestClient { as_user("admin").with_login(log_in_as("admin")) }
 
 // Returns a new member's client and id.
 pub fn sign_up(name: Str) -> (TestClient, Text) {

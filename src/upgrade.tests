@@ -3,7 +3,7 @@
 // on the double as version 6, and the other a floor of 120.
 import server/scenarios { Reply, as_user }
 import ./main
-import ./scenes { TestHotel, all_at, log_in, october_1, restore, since }
+import ./scenes { TestHotel, all_at, log_in_as, october_1, restore, since }
 
 const floor_90: [u8] = embed "../test/old_data/floor_90.journal"
 const floor_120: [u8] = embed "../test/old_data/floor_120.journal"
@@ -18,7 +18,7 @@ fn with_upgraded_server(scene: fn()) {
 
 fn open_hotel(journal: [u8]) -> TestHotel {
   restore(Map.of_pairs([("data/state.0", copy journal)]))
-  login = log_in("heir")
+  login = log_in_as("heir")
   heir = as_user("heir").with_login(login)
   expect heir.put("{path}/staff/{login.text_at("id")}", `{"role":"regional_manager"}`).status()
     == 200
