@@ -82,8 +82,15 @@ fn main() {
   raise = "{cells},'base_version':{base},'change':\{'percent':10}"
   _ = send(api, "PUT", "/hotels/{hotel}/edits/raise", raise)
 
+  mark = get(api, "/hotels/{hotel}/prices").at("mark").text()
+  passwords = "'old_password':'a long password','new_password':'{"long".repeat(1_024)}'"
+  api.auth =
+    web.bearer_from_secret(send(api, "POST", "/password", passwords).at("token").text(), url)
+
   _ = exec.stop(server, :kill, 0s)
   server = start()
+  unchanged = get(api, "/hotels/{hotel}/prices?since={base + 2}&mark={mark}")
+  if unchanged.at("prices").items().count() != 0 { panic("a restart changed a price") }
   retry = send(api, "PUT", "/hotels/{hotel}/edits/raise", raise)
   if retry.at("version").int() != base + 2 { panic("the retry was taken for a new edit") }
   listed = get(api, "/hotels/{hotel}/collisions")
