@@ -1,5 +1,5 @@
 // A sales system fetches a page at a time, while the hotel is changed, restarted, and restored from
-// any of its earlier backups, including those of a history that another restore has lost.
+// its last few backups, including those of a history that another restore has lost.
 import json { Json }
 import server/scenarios { kill, start }
 import ./scenes { Backup, TestHotel, back_up, object, restore, since, staffed_hotel, with_server }
@@ -125,5 +125,20 @@ test "a sales system gets just the changed prices, and is refused just if its ve
   steps: Steps,
 ) with scenarios {
   set_time_limit(120s)
+  play(steps)
+}
+
+// Generated steps seldom come in this order.
+test "that holds when a lost number is used again, or the lost version comes back" with scenarios {
+  set_time_limit(120s)
+  (pages, change) = (each(1, 2), each(Step.put_plan, Step.set_floor(false, 2)))
+  var steps: List<(Step, Few)> = [
+    (:set_floor(true, 1), 0),
+    (:set_floor(false, 1), pages),
+    (:restore(1), 0),
+    (change, 0),
+  ]
+
+  if each(false, true) { steps.push((:restore(1), 0)) }
   play(steps)
 }
