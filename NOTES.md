@@ -61,6 +61,7 @@ None.
 - Anyone may sign up, though they see nothing until they're hired.
 - A new password ends its member's old one and all their earlier tokens, and leaves their roles. A
   wrong old password gets 403, and a new one that joining would refuse gets 400. Neither changes
-  anything.
+  anything. A retry of a change that worked gets 401, even with an `Idempotency-Key`, so a member
+  who missed the reply logs in with the new password.
 - A retry with an `Idempotency-Key` gets 409, and not the first reply, if its sender has since been
   dismissed or given another role at any hotel, or if that reply was over 1 MiB.

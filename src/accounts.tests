@@ -66,6 +66,14 @@ test "an admin stays one, and a restart doesn't bring back ADMIN_PASSWORD" with 
   })
 }
 
+test "a retried change doesn't give the new token to an old one" with scenarios {
+  with_server(() => {
+    ann = sign_up("ann").0.with_header("Idempotency-Key", "once")
+    expect change(ann, first, second).status() == 200
+    expect change(ann, first, second).status() == 401
+  })
+}
+
 test "neither password is logged or saved, and nor is the new token" with scenarios {
   with_server(() => {
     since = checkpoint()
