@@ -16,6 +16,11 @@ None.
    see its prices. Only its managers paint them, or see what lies behind them.
 8. A held cell stays held until it's settled, and a settlement changes only the cells that it names.
 9. Each amount has the version that wrote it, and that version's event covers all that it repriced.
+10. An undo changes only cells that its target wrote and that still have the amount it gave them.
+    Each gets back exactly what it had before, to the cent.
+11. Undoing a whole edit straight away leaves every price as it was before that edit.
+12. An undo erases no history, and sales systems get every price that it changes or withdraws, and
+    no others.
 
 ## Other rules
 - An edit touches a cell even if it leaves the amount the same. A manager's own edits collide like
@@ -34,6 +39,18 @@ None.
 - A settlement ignores the cells that it names and that aren't held, even in an unknown room. If
   that leaves none, it gets 409.
 - An edit or a floor whose `weekdays` match none of its dates is accepted, and changes no price.
+  Such an undo covers no cell, so it gets 409.
+- An undo covers the selected cells where its target applied or has been settled by `accept`. A cell
+  that was accepted after the undo's `base_version` is covered too, and is held.
+- An undo's `cells` may reach beyond its target's. As in any edit, an unknown or a derived room gets
+  422. Its refusals come in this order: `id_reused`, `unknown_version`, `unknown_edit`, the room's,
+  and `nothing_to_undo`.
+- An undo without `cells` and one with exactly its target's are the same instruction, so either is a
+  retry of the other. A retry of an edit that has been undone gets its first reply, and stays undone.
+- Emptying a cell is a write, even if it was already empty. It collides with edits and makes
+  settlements stale.
+- The log's `version` is the hotel's latest, on every page and with any `?version=`. Version 0 has no
+  entry. As in the list of collisions, a cursor that isn't the log's own gets the first page.
 - An amount may be painted below a floor. Only the selling price is lifted, to exactly the floor,
   even if that's off the plan's rounding. Percentages and derived rooms use the painted amount.
 - The latest floor replaces an earlier one, even if it's lower.
