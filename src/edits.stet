@@ -7,7 +7,7 @@ import server/rules
 import server/verbs { Verbs }
 import ./access { Pass }
 import ./catalog { Code }
-import ./grid { Cell }
+import ./grid { Cell, Floor }
 import ./ledger { Collision, Instruction, Ledger, Receipt, Version }
 import ./selection { Spot }
 import ./state { database }
@@ -18,7 +18,7 @@ pub fn add_routes(edit router: http.Router<Text>) {
 }
 
 data Wanted is http.Query { from: Date, through: Date, version: Version? = none }
-data NightView is Json { night: Date, cells: Map<Text, Cell>, floors: Map<Text, Cell> }
+data NightView is Json { night: Date, cells: Map<Text, Cell>, floors: Map<Text, Floor> }
 data GridView is Json { version: Int, nights: List<NightView> }
 
 fn show_grid(caller: SignedIn<Text>, request: Request, hotel: Str, wanted: Wanted) -> GridView {
@@ -26,7 +26,8 @@ fn show_grid(caller: SignedIn<Text>, request: Request, hotel: Str, wanted: Wante
     pass = access.admit(state, caller, hotel, :see_workings)
     version = state.ledger.version_or_latest(pass, wanted.version)
     nights = selection.span(wanted.from, wanted.through).map(date => {
-      night = state.ledger.night(pass, date, version)
+      var night = state.ledger.night(pass, date, version)
+      night.cells.retain((_, cell) => cell.amount is not none)
       NightView { night: date, cells: night.cells, floors: night.floors }
     })
 

@@ -25,7 +25,7 @@ data Wanted is http.Query { version: Version? = none }
 // One write of a cell. It has a `decision` if its author was settling that edit's collision.
 data Entry {
   version: Int,
-  amount: Amount,
+  amount: Amount??,  // This is never left out, and is null for an emptying.
   author: Text,
   at: Moment,
   edit_id: Text,
@@ -110,7 +110,7 @@ fn entry_for(book: Ledger, pass: Pass, cell: Cell) -> Entry {
     book.event(pass, receipt.version).cause else panic("a receipt is for an edit")
   Entry {
     version: cell.version,
-    amount: cell.amount,
+    amount: some(cell.amount),
     author: event.author,
     at: event.at,
     edit_id: id,

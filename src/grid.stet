@@ -4,12 +4,16 @@ import ./catalog { Code }
 import ./money { Amount, Money, Percent }
 
 // An amount, and the version that wrote it. So a cell that was written again differs from its old
-// self, even if its amount is the same.
-pub data Cell { amount: Amount, version: Int }
-pub Cell is Json
+// self, even if its amount is the same. A cell that was emptied stays, with no amount, so that this
+// holds for it too.
+pub data Cell { amount: Amount?, version: Int }
+pub Cell is Json { writes_null = true }
+
+pub data Floor { amount: Amount, version: Int }
+pub Floor is Json
 
 // A painted room has no cell until it's first painted. Any room may have a floor.
-pub data Night { cells: Map<Text, Cell> = Map(), floors: Map<Text, Cell> = Map() }
+pub data Night { cells: Map<Text, Cell> = Map(), floors: Map<Text, Floor> = Map() }
 
 // With no amount, this removes the rooms' floors.
 pub fn Night.set_floors(edit self, rooms: [Code], amount: Amount?, version: Int) {
@@ -21,7 +25,7 @@ pub fn Night.set_floors(edit self, rooms: [Code], amount: Amount?, version: Int)
 
   for room in rooms {
     if amount is some(lowest) {
-      @floors[room] = Cell { amount: lowest, version }
+      @floors[room] = Floor { amount: lowest, version }
     } else {
       _ = @floors.swap_remove(room)
     }
@@ -208,6 +212,6 @@ pub fn Night.proposal(self, room: Str, change: Change) -> Amount {
   Amount.of(meant) else panic("an edit that's out of range is never saved")
 }
 
-spec fn is_meant(amount: Amount, change: Change, seen: Cell?) -> Bool {
-  change.applied_to(seen?.amount) is some(meant) and amount == meant
+spec fn is_meant(amount: Amount?, change: Change, seen: Cell?) -> Bool {
+  change.applied_to(seen?.amount) is some(meant) and amount is some(given) and given == meant
 }

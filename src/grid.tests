@@ -37,7 +37,8 @@ test "a settlement gives the chosen room what was decided, and leaves the other"
     each((Decision.keep, 300, 2), (Decision.accept, 110, 4), (Decision.set(330), 330, 4))
   var night = disputed()
   night.settle(painted(), ["twin"], :percent(10), decision, base_version: 2, version: 4)
-  expect night.cells["twin"].amount.units == amount * 100 and night.cells["twin"].version == version
+  expect night.cells["twin"].amount?.units == some(amount * 100)
+    and night.cells["twin"].version == version
   expect night.cells["double"] == disputed().cells["double"]
 }
 
@@ -51,4 +52,28 @@ test "even keeping a cell is refused if the manager hasn't seen it" {
     base_version: 1,
     version: 4,
   ) fails Stale {}
+}
+
+fn emptied() -> Night {
+  Night { cells: Map.of_pairs([("twin", Cell { amount: none, version: 2 })]) }
+}
+
+test "an emptying is a write, even to someone who saw the cell empty before" {
+  var night = emptied()
+  expect night.merge(Night {}, ["twin"], :set(99), 3) == [:held(99)]
+  expect night.merge(painted(), ["twin"], :percent(10), 3) == [:held(110)]
+  expect night.settle(
+    Night {},
+    ["twin"],
+    :set(99),
+    :keep,
+    base_version: 0,
+    version: 4,
+  ) fails Stale {}
+}
+
+test "an emptied cell can be set, but has no amount to raise" {
+  var night = emptied()
+  expect night.merge(emptied(), ["twin"], :percent(10), 3) == [:unpriced]
+  expect night.merge(emptied(), ["twin"], :set(99), 4) == [:applied(99)]
 }

@@ -1,7 +1,8 @@
 // These tests break the ledger's rules on purpose. The routes never do, so nothing else would
 // notice if a rule were weakened.
 import server/saved_state
-import ./grid { Cell }
+import ./grid { Cell, Floor }
+import ./money { Amount }
 import ./state { State }
 
 const date = Date { year: 2027, month: 6, day: 1 }
@@ -16,6 +17,10 @@ fn instruction(base_version: Version) -> Instruction {
 
 fn twin_at(version: Int) -> Map<Text, Cell> {
   Map.of_pairs([("twin", Cell { amount: 100, version })])
+}
+
+fn twin_floor_at(version: Int) -> Map<Text, Floor> {
+  Map.of_pairs([("twin", Floor { amount: 100, version })])
 }
 
 fn receipt_at(version: Version) -> Receipt {
@@ -112,7 +117,7 @@ test "only a regional manager settles, sets floors and defines rates" {
   may = role == :regional_manager
   floors = Cause.floors(instruction(1).cells)
   expect (broken_rule(role, 1, book => record(edit book, 2, floors)) is none) == may
-  floored = Night { cells: twin_at(1), floors: twin_at(2) }
+  floored = Night { cells: twin_at(1), floors: twin_floor_at(2) }
   expect (broken_rule(role, 1, book => close_collision(edit book, "first")) is none) == may
   expect (broken_rule(role, 1, book => book.nights.put(("inn", date, 2), floored)) is none) == may
   expect (broken_rule(role, 1, redefine) is none) == may
@@ -130,8 +135,11 @@ test "no price changes where a fetch of the changes wouldn't look" {
 }
 
 test "a new amount can't pass for another version's" {
-  misdated: Map<Text, Cell> = Map.of_pairs([("twin", Cell { amount: 50, version: each(1, 3) })])
-  night = each(Night { cells: misdated }, Night { cells: twin_at(1), floors: misdated })
+  version = each(1, 3)
+  amount: Amount? = each(some(50), none)
+  misdated: Map<Text, Cell> = Map.of_pairs([("twin", Cell { amount, version })])
+  night =
+    each(Night { cells: misdated }, Night { cells: twin_at(1), floors: twin_floor_at(version) })
   expect broken_rule(:regional_manager, 1, book => book.nights.put(("inn", date, 2), night))
     == "each amount has the version that wrote it"
 }

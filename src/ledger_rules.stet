@@ -113,14 +113,10 @@ fn Cause.seen_version(self) -> Version {
 pub fn Ledger.stamps_each_write(self, before: Ledger) -> Bool {
   @nights.all_changes(before.nights, ((hotel, date, version), _, saved) => {
     night = saved else return false
-    earlier = before.night_of(hotel, date, version)
-    is_stamped(earlier.cells, night.cells, version)
-      and is_stamped(earlier.floors, night.floors, version)
+    Night { cells, floors } = before.night_of(hotel, date, version)
+    night.cells.all((room, cell) => cell.version == version or cells.get(room) == some(cell))
+      and night.floors.all((room, set) => set.version == version or floors.get(room) == some(set))
   })
-}
-
-fn is_stamped(before: Map<Text, grid.Cell>, after: Map<Text, grid.Cell>, version: Int) -> Bool {
-  after.all((room, cell) => cell.version == version or before.get(room) == some(cell))
 }
 
 // A fetch of the changes only compares the nights that each version's event reaches.

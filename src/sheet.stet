@@ -8,7 +8,7 @@ import ./pricing { Breakdown, Plan, Supplement }
 // What's sold: a room under a plan.
 pub data Rate { room: Text, plan: Text }
 
-// Returns none if there's no such rate, or the cell that it derives from hasn't been painted.
+// Returns none if there's no such rate, or the cell that it derives from has no amount.
 pub fn quote(defined: Catalog, night: Night, rate: Rate) -> Breakdown? {
   claim if result is some(parts) { clears_floors(defined, night, rate, parts.price) }
   claim (result is not none) == (ingredients(defined, night, rate) is not none)
@@ -18,9 +18,9 @@ pub fn quote(defined: Catalog, night: Night, rate: Rate) -> Breakdown? {
 
   room = try defined.rooms.get(rate.room)
   plan = try defined.plans.get(rate.plan)
-  cell = try night.cells.get(defined.painted_room(rate.room))
+  painted = try night.cells.get(defined.painted_room(rate.room))?.amount
   floor = night.floors.get(floor_room(defined, night, rate.room))
-  pricing.derive(cell.amount, room.supplement, plan, floor?.amount)
+  pricing.derive(painted, room.supplement, plan, floor?.amount)
 }
 
 // The room whose floor this one is held to, which is itself unless it inherits a higher one.
@@ -75,7 +75,7 @@ spec fn ingredients(defined: Catalog, night: Night, rate: Rate) -> Ingredients? 
   room = try defined.rooms.get(rate.room)
   cell = if room.base is some(base) { night.cells.get(base) } else { night.cells.get(rate.room) }
   Ingredients {
-    painted: (try cell).amount,
+    painted: try cell?.amount,
     supplement: room.supplement,
     plan: try defined.plans.get(rate.plan),
     floor: highest_floor(defined, night, rate.room),

@@ -27,3 +27,13 @@ test "changes are the prices that are new, different or withdrawn" {
   expect changed.keys() == ["moved", "new", "withdrawn"].map(rate_of)
   expect changed.values() == [some(90), some(80), none]
 }
+
+test "an emptied cell has no prices, even if it has a floor" {
+  var defined = Catalog(), night = Night {}
+  defined.put_room("double", Room {})
+  defined.put_room("suite", Room { base: "double", supplement: 40, inherits_floor: true })
+  defined.put_plan("half", Plan { discount_percent: 50 })
+  night.set_floors(["double"], 120, 1)
+  night.cells["double"] = grid.Cell { amount: none, version: 2 }
+  expect prices(defined, night).is_empty()
+}
