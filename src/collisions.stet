@@ -43,7 +43,9 @@ fn list(caller: SignedIn<Text>, request: Request, hotel: Str, wanted: Wanted) ->
   })
 }
 
-data Choice is Json { room: Text, night: Date, current: Cell, proposed: Amount }
+data Choice { room: Text, night: Date, current: Cell, proposed: Amount? }
+Choice is Json { writes_null = true }
+
 data Choices is Json { version: Int, cells: List<Choice> }
 
 fn show(caller: SignedIn<Text>, request: Request, hotel: Str, id: Code) -> Choices {
@@ -51,12 +53,13 @@ fn show(caller: SignedIn<Text>, request: Request, hotel: Str, id: Code) -> Choic
     pass = access.admit(state, caller, hotel, :see_workings)
     collision = error.found(state.ledger.collision(pass, id))
     version = state.ledger.version(pass)
+    undone = state.ledger.versions_undone_by(pass, collision.instruction.change)
     var cells = List<Choice>()
     for date, rooms in rooms_by_night(collision.spots()) {
-      seen = state.ledger.night(pass, date, collision.instruction.base_version)
+      intent = state.ledger.intent(pass, collision.instruction, undone, date)
       night = state.ledger.night(pass, date, version)
       for room in rooms {
-        proposed = seen.proposal(room, collision.instruction.change)
+        proposed = intent.proposal(room)
         cells.push(Choice { room, night: date, current: night.held_cell(room), proposed })
       }
     }
@@ -98,17 +101,15 @@ fn settle(edit book: Ledger, pass: Pass, now: Moment, id: Code, settlement: Sett
     fail error.conflict("None of those cells is held.", code: "not_held")
   }
 
+  undone = book.versions_undone_by(pass, collision.instruction.change)
   version = book.advance(pass, now, :settlement(id, settlement))
   spec start = book
   for date, rooms in rooms_by_night(chosen) {
     invariant book.only_saved_nights_since(start, pass)
 
-    seen = book.night(pass, date, collision.instruction.base_version)
+    intent = book.intent(pass, collision.instruction, undone, date)
     var night = book.night(pass, date, version)
-    night.settle(
-      seen, rooms, collision.instruction.change, settlement.decision, settlement.base_version,
-      version,
-    ) catch _ {
+    night.settle(intent, rooms, settlement.decision, settlement.base_version, version) catch _ {
       fail error.conflict("A cell has changed since base_version. Look again.", code: "stale")
     }
 

@@ -1,4 +1,4 @@
-// The routes through which managers read the grid and paint it.
+// The routes through which managers read the grid, paint it and undo their edits.
 import error
 import json { Json }
 import time { Date }
@@ -7,9 +7,9 @@ import server/rules
 import server/verbs { Verbs }
 import ./access { Pass }
 import ./catalog { Code }
-import ./grid { Cell, Floor }
+import ./grid { Cell, Change, Floor }
 import ./ledger { Collision, Instruction, Ledger, Receipt, Version }
-import ./selection { Spot }
+import ./selection { Selection, Spot }
 import ./state { database }
 
 pub fn add_routes(edit router: http.Router<Text>) {
@@ -35,6 +35,22 @@ fn show_grid(caller: SignedIn<Text>, request: Request, hotel: Str, wanted: Wante
   })
 }
 
+// An instruction as it's sent. Only an undo may leave out `cells`.
+data NewEdit is Json { base_version: Version, cells: Selection? = none, change: Change }
+
+// Returns none for an undo whose target didn't exist at `base_version`.
+fn NewEdit.instruction(self, book: Ledger, pass: Pass) -> Instruction? {
+  cells = if @change is :undo(id) {
+    target = try book.receipt(pass, id)
+    if target.version > @base_version { return none }
+    @cells else book.instruction(pass, target).cells
+  } else {
+    @cells else panic("any other edit without cells is refused")
+  }
+
+  Instruction { base_version: @base_version, cells, change: @change }
+}
+
 // The client names the edit, and its receipt is kept for good. That takes the place of an
 // idempotency key, which is optional and expires.
 fn put_edit(
@@ -42,34 +58,35 @@ fn put_edit(
   request: Request,
   hotel: Str,
   id: Code,
-  instruction: Instruction,
+  new: NewEdit,
 ) -> Response {
+  if new.change is not :undo(_) { _ = error.check_field("cells", new.cells, "is needed") }
   database.write(request, rules.caller(caller).ignore_idempotency_key(), (state, tx) => {
     pass = access.admit_writer(state, tx, hotel, :paint)
-    paint_once(edit state.ledger, pass, tx.now, id, instruction)
+    paint_once(edit state.ledger, pass, tx.now, id, new)
   })
 }
 
-fn paint_once(
-  edit book: Ledger,
-  pass: Pass,
-  now: Moment,
-  id: Code,
-  instruction: Instruction,
-) -> Response {
+fn paint_once(edit book: Ledger, pass: Pass, now: Moment, id: Code, new: NewEdit) -> Response {
   // An edit that's accepted has a receipt, and one that already had a receipt changes nothing.
   claim if succeeds { book.has_receipt(pass, id) }
   claim if (old book).has_receipt(pass, id) { identical(book, old book) }
 
-  receipt = book.receipt(pass, id)
-    else return http.json_of(201, paint(edit book, pass, now, id, instruction))
+  sent = new.instruction(book, pass)
+  if book.receipt(pass, id) is some(receipt) {
+    author = book.event(pass, receipt.version).author
+    if author != pass.member or sent != some(book.instruction(pass, receipt)) {
+      fail error.conflict("A different edit has that id.", code: "id_reused")
+    }
 
-  first = book.event(pass, receipt.version)
-  if first.author != pass.member or first.cause != :paint(id, instruction) {
-    fail error.conflict("A different edit has that id.", code: "id_reused")
+    return http.json_of(200, receipt)
   }
 
-  http.json_of(200, receipt)
+  book.check_version(pass, new.base_version)
+  instruction = sent
+    else fail error.new(422, "The hotel had no such edit at base_version.", code: "unknown_edit")
+
+  http.json_of(201, paint(edit book, pass, now, id, instruction))
 }
 
 fn paint(
@@ -79,8 +96,8 @@ fn paint(
   id: Code,
   instruction: Instruction,
 ) -> Receipt {
-  Instruction { base_version, cells, change } = instruction
-  book.check_version(pass, base_version)
+  cells = instruction.cells
+  undone = book.versions_undone_by(pass, instruction.change)
   version = book.advance(pass, now, :paint(id, instruction))
   defined = book.catalog(pass, version)
   for room in cells.rooms { defined.check_painted(room) }
@@ -90,9 +107,9 @@ fn paint(
   for date in cells.nights() {
     invariant book.only_saved_nights_since(start, pass)
 
-    seen = book.night(pass, date, base_version)
+    intent = book.intent(pass, instruction, undone, date)
     var night = book.night(pass, date, version)
-    outcomes = night.merge(seen, cells.rooms, change, version) catch _ {
+    outcomes = night.merge(intent, cells.rooms, version) catch _ {
       fail error.new(422, "An amount would be outside 0.01 to 1,000,000,000.", code: "out_of_range")
     }
 
@@ -102,10 +119,15 @@ fn paint(
         :applied(_) => applied.push(spot)
         :held(_) => held.push(spot)
         :unpriced => unpriced.push(spot)
+        :uncovered => {}
       }
     }
 
     if outcomes.any(outcome => outcome is :applied(_)) { book.save_night(pass, date, night) }
+  }
+
+  if instruction.change is :undo(_) and applied.is_empty() and held.is_empty() {
+    fail error.conflict("That edit wrote none of those cells.", code: "nothing_to_undo")
   }
 
   receipt = Receipt {

@@ -106,8 +106,7 @@ fn entry_for(book: Ledger, pass: Pass, cell: Cell) -> Entry {
   }
 
   receipt = book.receipt(pass, id) else panic("each edit has a receipt")
-  :paint(_, instruction) =
-    book.event(pass, receipt.version).cause else panic("a receipt is for an edit")
+  instruction = book.instruction(pass, receipt)
   Entry {
     version: cell.version,
     amount: some(cell.amount),

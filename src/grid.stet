@@ -34,13 +34,16 @@ pub fn Night.set_floors(edit self, rooms: [Code], amount: Amount?, version: Int)
 
 pub type Difference = Money where -1_000_000_000 <= it <= 1_000_000_000
 pub type Raise = Percent where -100 < it <= 10_000
-pub type Change = set(Amount) | add(Difference) | percent(Raise)
+
+// An undo has the id of an earlier edit, which is its target.
+pub type Change = set(Amount) | add(Difference) | percent(Raise) | undo(Code)
 pub Change is Json
 
 pub data OutOfRange {}
 
 // Returns none if the change is relative and there's no amount to start from.
 pub fn Change.applied_to(self, start: Amount?) -> Money? {
+  proved require self is not :undo(_)
   claim match self {
     :set(amount) => result is some(new) and new == amount
     :add(difference) => if start is some(amount) {
@@ -54,55 +57,100 @@ pub fn Change.applied_to(self, start: Amount?) -> Money? {
     } else {
       result is none
     }
+    :undo(_) => false
   }
 
   match self {
     :set(amount) => amount
     :add(difference) => (try start) + difference
     :percent(raise) => money.plus_percent(try start, raise)
+    :undo(_) => panic("an undo's amounts come from its target")
   }
 }
 
-// What an edit does in one cell. The amount is the one that its author meant the cell to have.
-pub type Outcome = applied(Amount) | held(Amount) | unpriced
+// What one write did to a cell's amount.
+pub data Write { before: Amount?, after: Amount? }
 
-// `seen` is the cell in the grid that the edit was made against.
-fn decide(change: Change, seen: Cell?, current: Cell?) -> Outcome {
-  meant = change.applied_to(seen?.amount) else return :unpriced
+// The cells that have been written since this night was `earlier`.
+pub fn Night.writes_since(self, earlier: Night) -> Map<Text, Write> {
+  claim every room: Text {
+    result.has(room) == (@cells.has(room) and @cells.get(room) != earlier.cells.get(room))
+  }
+
+  claim every room, write in result {
+    write.before == earlier.cells.get(room)?.amount and write.after == @cells.get(room)?.amount
+  }
+
+  var writes = Map<Text, Write>()
+  for room, cell in @cells {
+    replaced = earlier.cells.get(room)
+    if replaced != some(cell) {
+      writes[room] = Write { before: replaced?.amount, after: cell.amount }
+    }
+  }
+
+  writes
+}
+
+// What an edit asks of one night. `seen` is that night in the grid that the edit was made against.
+// For an undo, `undone` has what its target wrote there, by room.
+pub data Intent { change: Change, seen: Night, undone: Map<Text, Write> = Map() }
+
+// What an edit does in one cell. The amount is the one that its author meant the cell to have. A
+// cell is `uncovered` by an undo whose target didn't write it.
+pub type Outcome = applied(Amount?) | held(Amount?) | unpriced | uncovered
+
+fn Intent.decide(self, room: Str, current: Cell?) -> Outcome {
+  seen = @seen.cells.get(room)
+  if @change is :undo(_) {
+    Write { before, after } = @undone.get(room) else return :uncovered
+    return if current == seen and current?.amount == after {
+      :applied(before)
+    } else {
+      :held(before)
+    }
+  }
+
+  meant = @change.applied_to(seen?.amount) else return :unpriced
   amount = Amount.of(meant) else fail OutOfRange {}
   if current == seen { :applied(amount) } else { :held(amount) }
 }
 
-// Makes a change in those of `rooms` that nobody has touched since this night was `seen`. Returns
-// each room's outcome, in order.
-pub fn Night.merge(
-  edit self,
-  seen: Night,
-  rooms: [Code],
-  change: Change,
-  version: Int,
-) -> List<Outcome> {
+// Makes a change in those of `rooms` that nobody has touched since its author saw this night.
+// Returns each room's outcome, in order.
+pub fn Night.merge(edit self, intent: Intent, rooms: [Code], version: Int) -> List<Outcome> {
   // Nothing is overwritten that the author didn't see, or didn't name.
   claim identical(@floors, old @floors)
   claim every room: Text {
     if @cells.get(room) != (old @cells).get(room) {
-      (old @cells).get(room) == seen.cells.get(room) and any named in rooms { named == room }
+      (old @cells).get(room) == intent.seen.cells.get(room) and any named in rooms { named == room }
     }
   }
 
   // A room is held back only if both edits touched it, and otherwise gets what its author meant.
   claim if succeeds {
     result.size == rooms.size and every i in 0..rooms.size {
-      is_right(result[i], change, seen.cells.get(rooms[i]), (old @cells).get(rooms[i]))
+      is_right(result[i], intent, rooms[i], (old @cells).get(rooms[i]))
         and is_carried_out(result[i], (old @cells).get(rooms[i]), @cells.get(rooms[i]), version)
+    }
+  }
+
+  // An undo takes away no amount but its target's, and puts back just what that replaced.
+  claim if intent.change is :undo(_) {
+    every room: Text {
+      if @cells.get(room) != (old @cells).get(room) {
+        intent.undone.get(room) is some(write)
+          and (old @cells).get(room)?.amount == write.after
+          and @cells.get(room)?.amount == write.before
+      }
     }
   }
 
   // It's refused only for an amount that's out of range, and then changes nothing.
   claim if fails { identical(self, old self) }
   claim if fails {
-    any room in rooms {
-      change.applied_to(seen.cells.get(room)?.amount) is some(meant)
+    intent.change is not :undo(_) and any room in rooms {
+      intent.change.applied_to(intent.seen.cells.get(room)?.amount) is some(meant)
         and not (0.01 <= meant <= 1_000_000_000)
     }
   }
@@ -110,10 +158,10 @@ pub fn Night.merge(
   var outcomes = List<Outcome>()
   for at, room in rooms {
     invariant outcomes.size == at and every i in 0..at {
-      is_right(outcomes[i], change, seen.cells.get(rooms[i]), @cells.get(rooms[i]))
+      is_right(outcomes[i], intent, rooms[i], @cells.get(rooms[i]))
     }
 
-    outcomes.push(decide(change, seen.cells.get(room), @cells.get(room)))
+    outcomes.push(intent.decide(room, @cells.get(room)))
   }
 
   for at, room in rooms {
@@ -129,19 +177,25 @@ pub fn Night.merge(
   outcomes
 }
 
-spec fn is_right(outcome: Outcome, change: Change, seen: Cell?, current: Cell?) -> Bool {
-  meant = change.applied_to(seen?.amount) else return outcome is :unpriced
+spec fn is_right(outcome: Outcome, intent: Intent, room: Str, current: Cell?) -> Bool {
   match outcome {
-    :applied(amount) => amount == meant and current == seen
-    :held(amount) => amount == meant and current != seen
-    :unpriced => false
+    :applied(amount) => is_meant(amount, intent, room) and not collides(intent, room, current)
+    :held(amount) => is_meant(amount, intent, room) and collides(intent, room, current)
+    :unpriced =>
+      intent.change is :add(_) | :percent(_) and intent.seen.cells.get(room)?.amount is none
+    :uncovered => intent.change is :undo(_) and not intent.undone.has(room)
   }
+}
+
+spec fn collides(intent: Intent, room: Str, current: Cell?) -> Bool {
+  current != intent.seen.cells.get(room)
+    or (intent.change is :undo(_) and intent.undone.get(room)?.after != current?.amount)
 }
 
 spec fn is_carried_out(outcome: Outcome, before: Cell?, after: Cell?, version: Int) -> Bool {
   match outcome {
     :applied(amount) => after == some(Cell { amount, version })
-    :held(_) | :unpriced => after == before
+    :held(_) | :unpriced | :uncovered => after == before
   }
 }
 
@@ -150,13 +204,12 @@ pub type Decision = keep | accept | set(Amount)
 
 pub data Stale {}
 
-// Settles `rooms`, where a `change` that was made against `seen` is held. `base_version` is the
-// grid that the regional manager saw.
+// Settles `rooms`, where `intent` is held. `base_version` is the grid that the regional manager
+// saw.
 pub fn Night.settle(
   edit self,
-  seen: Night,
+  intent: Intent,
   rooms: [Text],
-  change: Change,
   decision: Decision,
   base_version: Int,
   version: Int,
@@ -172,7 +225,7 @@ pub fn Night.settle(
     every room in rooms {
       @cells.get(room) is some(cell) and match decision {
         :keep => (old @cells).get(room) == some(cell)
-        :accept => cell.version == version and is_meant(cell.amount, change, seen.cells.get(room))
+        :accept => cell.version == version and is_meant(cell.amount, intent, room)
         :set(amount) => cell == Cell { amount, version }
       }
     }
@@ -190,9 +243,9 @@ pub fn Night.settle(
   }
 
   for room in rooms {
-    amount = match decision {
+    amount: Amount? = match decision {
       :keep => return
-      :accept => seen.proposal(room, change)
+      :accept => intent.proposal(room)
       :set(other) => other
     }
 
@@ -204,14 +257,25 @@ pub fn Night.held_cell(self, room: Str) -> Cell {
   @cells.get(room) else panic("a cell is only held if another edit has painted it")
 }
 
-// The amount that a held edit's author meant, if this is the night as they saw it.
-pub fn Night.proposal(self, room: Str, change: Change) -> Amount {
-  claim is_meant(result, change, @cells.get(room))
+// The amount that a held edit's author meant.
+pub fn Intent.proposal(self, room: Str) -> Amount? {
+  claim is_meant(result, self, room)
 
-  meant = change.applied_to(@cells.get(room)?.amount) else panic("an unpriced cell is never held")
+  if @change is :undo(_) {
+    write = @undone.get(room) else panic("an undo only holds cells that its target wrote")
+    return write.before
+  }
+
+  start = @seen.cells.get(room)?.amount
+  meant = @change.applied_to(start) else panic("an unpriced cell is never held")
   Amount.of(meant) else panic("an edit that's out of range is never saved")
 }
 
-spec fn is_meant(amount: Amount?, change: Change, seen: Cell?) -> Bool {
-  change.applied_to(seen?.amount) is some(meant) and amount is some(given) and given == meant
+spec fn is_meant(amount: Amount?, intent: Intent, room: Str) -> Bool {
+  if intent.change is :undo(_) {
+    return intent.undone.get(room) is some(write) and amount == write.before
+  }
+
+  meant = intent.change.applied_to(intent.seen.cells.get(room)?.amount) else return false
+  amount is some(given) and given == meant
 }

@@ -15,7 +15,7 @@ import time { Date }
 import server/store { OnDisk, Table }
 import ./access { Pass, Role }
 import ./catalog { Catalog, Code }
-import ./grid { Change, Night }
+import ./grid { Change, Intent, Night, Write }
 import ./selection { Selection, Spot }
 
 // A new hotel is at version 0.
@@ -197,6 +197,36 @@ pub fn Ledger.receipt(self, pass: Pass, id: Code) -> Receipt? { @receipts.get((p
 
 pub spec fn Ledger.has_receipt(self, pass: Pass, id: Code) -> Bool {
   @receipts.row((pass.hotel, id)) is not none
+}
+
+// The instruction of the edit that has this receipt.
+pub fn Ledger.instruction(self, pass: Pass, receipt: Receipt) -> Instruction {
+  :paint(_, sent) = @event(pass, receipt.version).cause else panic("a receipt is for an edit")
+  sent
+}
+
+// The versions in which an undo's target wrote. There are none for any other change.
+pub fn Ledger.versions_undone_by(self, pass: Pass, change: Change) -> List<Version> {
+  :undo(target) = change else return []
+  receipt = @receipt(pass, target) else panic("an undo of an unknown edit is refused")
+  [receipt.version]
+}
+
+// What an edit asks of one night. `versions` are the `versions_undone_by` its change.
+pub fn Ledger.intent(
+  self,
+  pass: Pass,
+  sent: Instruction,
+  versions: [Version],
+  date: Date,
+) -> Intent {
+  seen = @night(pass, date, sent.base_version)
+  Intent { change: sent.change, seen, undone: @writes_in(pass.hotel, date, versions) }
+}
+
+fn Ledger.writes_in(self, hotel: Str, date: Date, versions: [Version]) -> Map<Text, Write> {
+  version = versions.first() else return Map()
+  @night_of(hotel, date, version).writes_since(@night_of(hotel, date, version - 1))
 }
 
 pub fn Ledger.save_receipt(edit self, pass: Pass, id: Code, take receipt: Receipt) {

@@ -131,6 +131,39 @@ pub fn october_1(room: Str) -> Text {
   object("'rooms':['{room}'],'from':'2027-10-01','through':'2027-10-01'")
 }
 
+pub fn in_october(day: Int) -> Text { "2027-10-{day.zero_pad(2)}" }
+
+// The "cells" of a request, for the double on some days of October.
+pub fn october(first: Int, last: Int) -> Text {
+  object("'rooms':['double'],'from':'{in_october(first)}','through':'{in_october(last)}'")
+}
+
+// A hotel at version 7, where Ann's "slip" has set the double to 12.00 from October 1 through 5.
+// Before that, it was 120.00, 150.55, 120.00, 120.00 and empty.
+pub fn slipped_hotel() -> TestHotel {
+  hotel = staffed_hotel()
+  definitions = [
+    ("rooms/double", `{}`),
+    ("rooms/twin", `{}`),
+    ("rooms/suite", `{"base":"double","supplement":45.50}`),
+    ("plans/flex", `{}`),
+  ]
+
+  for (path, body) in definitions {
+    expect hotel.regional.put("{hotel.path}/{path}", body).status() == 200
+  }
+
+  _ = hotel.paint(hotel.bo, "open", 4, october(1, 4), `{"set":120}`)
+  _ = hotel.paint(hotel.bo, "fair", 5, october(2, 2), `{"set":150.55}`)
+  expect hotel.paint(hotel.ann, "slip", 6, october(1, 5), `{"set":12}`).int_at("version") == 7
+  hotel
+}
+
+// This sends no `cells`.
+pub fn TestHotel.undo(self, author: TestClient, id: Str, base: Int, target: Str) -> Reply {
+  author.put("{@path}/edits/{id}", object("'base_version':{base},'change':\{'undo':'{target}'}"))
+}
+
 // The query for the changes that follow a page of prices.
 pub fn since(page: Reply) -> Text { "since={page.int_at("version")}&mark={page.text_at("mark")}" }
 

@@ -1,0 +1,144 @@
+// Undoing an edit, through the routes. Each write is of the double, in October 2027.
+import server/scenarios { Reply, kill, start }
+import ./scenes { TestHotel, in_october, october, slipped_hotel, with_server }
+
+// A room's changed prices, each after its day.
+fn changed(hotel: TestHotel, since: Int, room: Str) -> List<Text> {
+  page = hotel.sales.get("{hotel.path}/prices?since={since}")
+  var found = List<Text>()
+  for i in 0..page.int_at("prices.size") {
+    if page.text_at("prices.{i}.room") != room { continue }
+    day = page.text_at("prices.{i}.night")
+    found.push("{day.trim_prefix("2027-10-0")}: {page.json_at("prices.{i}.price")}")
+  }
+
+  found
+}
+
+fn explain(hotel: TestHotel, day: Int, query: Str = "") -> Reply {
+  hotel.ann.get("{hotel.path}/prices/{in_october(day)}/double/flex{query}")
+}
+
+// A cell's amounts, each after the version that wrote it.
+fn history(hotel: TestHotel, day: Int) -> List<Text> {
+  why = explain(hotel, day)
+  List.filled_by(why.int_at("history.size"), i => {
+    "{why.int_at("history.{i}.version")}: {why.json_at("history.{i}.amount")}"
+  })
+}
+
+fn grid(hotel: TestHotel, day: Int) -> Reply {
+  hotel.ann.get("{hotel.path}/grid?from={in_october(day)}&through={in_october(day)}")
+}
+
+fn amounts(hotel: TestHotel, days: [Int]) -> List<Text> {
+  days.map(day => {
+    shown = grid(hotel, day)
+    if shown.json_at("nights.0.cells") == `{}` { return "empty" }
+    shown.json_at("nights.0.cells.double.amount")
+  })
+}
+
+test "an undo gives each cell what it had, and takes a new night off sale" with scenarios {
+  with_server(() => {
+    hotel = slipped_hotel()
+    first = hotel.undo(hotel.bo, "u1", 7, "slip")
+    expect first.status() == 201
+    expect first.body
+      == scenes.object("'version':8,'applied':[{october(1, 5)}],'held':[],'unpriced':[]")
+    expect hotel.changes_since(7).size == 10 and hotel.changes_since(6).is_empty()
+    expect changed(hotel, 7, "double")
+      == ["1: 120.00", "2: 150.55", "3: 120.00", "4: 120.00", "5: null"]
+    expect changed(hotel, 7, "suite")
+      == ["1: 165.50", "2: 196.05", "3: 165.50", "4: 165.50", "5: null"]
+
+    expect history(hotel, 2) == ["8: 150.55", "7: 12.00", "6: 150.55", "5: 120.00"]
+    expect explain(hotel, 2).text_at("history.0.edit_id") == "u1"
+    expect explain(hotel, 2).json_at("history.0.change") == `{"undo":"slip"}`
+    expect amounts(hotel, [5]) == ["empty"] and explain(hotel, 5).status() == 404
+    expect explain(hotel, 5, "?version=7").json_at("breakdown.price") == "12.00"
+
+    kill()
+    start([])
+    retry = hotel.undo(hotel.bo, "u1", 7, "slip")
+    expect retry.status() == 200 and retry.body == first.body
+  })
+}
+
+test "edits are undone in turn, and so is an undo" with scenarios {
+  with_server(() => {
+    hotel = slipped_hotel()
+    _ = hotel.undo(hotel.bo, "u1", 7, "slip")
+    expect hotel.undo(hotel.bo, "u2", 8, "fair").json_at("applied") == "[{october(2, 2)}]"
+    expect amounts(hotel, [2]) == ["120.00"]
+
+    redo = hotel.undo(hotel.regional, "u3", 9, "u1")
+    expect redo.json_at("applied") == "[{october(1, 1)},{october(3, 5)}]"
+    expect redo.json_at("held") == "[{october(2, 2)}]"
+    expect amounts(hotel, [1, 2, 3, 4, 5]) == ["12.00", "120.00", "12.00", "12.00", "12.00"]
+    shown = hotel.ann.get("{hotel.path}/collisions/u3")
+    expect shown.json_at("cells.0.current.amount") == "120.00"
+    expect shown.json_at("cells.0.proposed") == "12.00"
+    expect history(hotel, 5) == ["10: 12.00", "8: null", "7: 12.00"]
+  })
+}
+
+test "a cell that has another amount is held, and accepting may empty it" with scenarios {
+  with_server(() => {
+    hotel = slipped_hotel()
+    _ = hotel.paint(hotel.ann, "raise", 7, october(4, 5), `{"percent":10}`)
+    expect hotel.undo(hotel.bo, "u1", 8, "slip").json_at("applied") == "[{october(1, 3)}]"
+    listed = hotel.ann.get("{hotel.path}/collisions")
+    expect listed.json_at("collisions.0.held") == "[{october(4, 5)}]"
+    expect listed.json_at("collisions.0.instruction.cells") == october(1, 5)
+    shown = hotel.ann.get("{hotel.path}/collisions/u1")
+    expect [0, 1].map(i => shown.json_at("cells.{i}.current.amount")) == ["13.20", "13.20"]
+    expect [0, 1].map(i => shown.json_at("cells.{i}.proposed")) == ["120.00", "null"]
+
+    expect hotel.settle("u1", 9, `"accept"`).int_at("version") == 10
+    expect hotel.changes_since(9).size == 4
+    expect changed(hotel, 9, "double") == ["4: 120.00", "5: null"]
+    expect changed(hotel, 9, "suite") == ["4: 165.50", "5: null"]
+  })
+}
+
+test "an undo of a part is held where a write wasn't seen, even of the same amount" with scenarios {
+  with_server(() => {
+    hotel = slipped_hotel()
+    _ = hotel.paint(hotel.ann, "again", 7, october(1, 1), `{"set":12}`)
+    receipt = hotel.paint(hotel.bo, "u1", 7, october(1, 2), `{"undo":"slip"}`)
+    expect receipt.int_at("version") == 9 and receipt.json_at("held") == "[{october(1, 1)}]"
+    expect receipt.json_at("applied") == "[{october(2, 2)}]"
+    expect amounts(hotel, [1, 2, 3, 4, 5]) == ["12.00", "150.55", "12.00", "12.00", "12.00"]
+  })
+}
+
+test "an undo that's refused changes nothing, and leaves its id free" with scenarios {
+  with_server(() => {
+    hotel = slipped_hotel()
+    (bo, undo) = (hotel.bo, `{"undo":"slip"}`)
+    refusals = [
+      (hotel.undo(bo, "u1", 7, "nope"), 422, "unknown_edit"),
+      (hotel.undo(bo, "u1", 7, "u1"), 422, "unknown_edit"),
+      (hotel.undo(bo, "u1", 6, "slip"), 422, "unknown_edit"),
+      (hotel.paint(bo, "u1", 6, october(1, 5), undo), 422, "unknown_edit"),
+      (hotel.undo(bo, "u1", 8, "nope"), 422, "unknown_version"),
+      (hotel.undo(bo, "slip", 8, "nope"), 409, "id_reused"),
+      (hotel.paint(bo, "u1", 7, october(6, 9), undo), 409, "nothing_to_undo"),
+      (hotel.paint(bo, "u1", 7, scenes.october_1("twin"), undo), 409, "nothing_to_undo"),
+      (hotel.paint(bo, "u1", 7, scenes.october_1("suite"), undo), 422, "derived_room"),
+      (hotel.paint(bo, "u1", 7, scenes.october_1("loft"), undo), 422, "unknown_room"),
+      (
+        bo.put("{hotel.path}/edits/u1", `{"base_version":7,"change":{"set":9}}`),
+        400,
+        "bad_request",
+      ),
+    ]
+
+    for (reply, status, code) in refusals {
+      expect reply.status() == status and reply.text_at("error") == code
+    }
+
+    expect hotel.undo(bo, "u1", 7, "slip").int_at("version") == 8
+  })
+}
