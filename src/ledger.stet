@@ -92,10 +92,21 @@ pub fn Cause.reach(self) -> Selection? {
 // The `nonce` is random. It's none for a version that was saved before there were marks.
 pub data Event { author: Text, at: Moment, cause: Cause, nonce: Text? = none }
 
+// `accepts` finds the settlements that accepted an edit's held cells, by hotel and edit.
+pub data EventIndexes { accepts: store.Index<(Text, Text)> }
+
+pub EventIndexes is store.Indexes<(Text, Int), Event> {
+  fn add_keys(edit self, key: (Text, Int), event: Event) {
+    if event.cause is :settlement(id, Settlement { decision: :accept, .. }) {
+      @accepts.add((key.0, id))
+    }
+  }
+}
+
 // Each key begins with the hotel.
 pub type Ledger {
   versions: Table<Text, Version> = Table(),
-  events: Table<(Text, Int), Event, OnDisk> = Table(),
+  events: Table<(Text, Int), Event, OnDisk, EventIndexes> = Table(),
   catalogs: Table<(Text, Int), Catalog, OnDisk> = Table(),
   nights: Table<(Text, Date, Int), Night, OnDisk> = Table(),
   receipts: Table<(Text, Text), Receipt, OnDisk> = Table(),
@@ -205,28 +216,48 @@ pub fn Ledger.instruction(self, pass: Pass, receipt: Receipt) -> Instruction {
   sent
 }
 
-// The versions in which an undo's target wrote. There are none for any other change.
-pub fn Ledger.versions_undone_by(self, pass: Pass, change: Change) -> List<Version> {
+// The versions in which an undo's target wrote, oldest first: its own, and those that accepted its
+// held cells. There are none for any other change.
+pub fn Ledger.versions_undone_by(self, pass: Pass, change: Change) -> List<Int> {
   :undo(target) = change else return []
   receipt = @receipt(pass, target) else panic("an undo of an unknown edit is refused")
-  [receipt.version]
+  accepts = @events.all_with_key(it => it.accepts, (pass.hotel, target)).keys()
+  [receipt.version] + accepts.map(key => key.1)
 }
 
 // What an edit asks of one night. `versions` are the `versions_undone_by` its change.
-pub fn Ledger.intent(
-  self,
-  pass: Pass,
-  sent: Instruction,
-  versions: [Version],
-  date: Date,
-) -> Intent {
+pub fn Ledger.intent(self, pass: Pass, sent: Instruction, versions: [Int], date: Date) -> Intent {
   seen = @night(pass, date, sent.base_version)
   Intent { change: sent.change, seen, undone: @writes_in(pass.hotel, date, versions) }
 }
 
-fn Ledger.writes_in(self, hotel: Str, date: Date, versions: [Version]) -> Map<Text, Write> {
-  version = versions.first() else return Map()
-  @night_of(hotel, date, version).writes_since(@night_of(hotel, date, version - 1))
+// What one edit wrote on a night, in these `versions`. It writes no cell twice, so each unbroken
+// run of its rows is compared as a whole. An edit that was accepted room by room then costs little
+// more.
+fn Ledger.writes_in(self, hotel: Str, date: Date, versions: [Int]) -> Map<Text, Write> {
+  var writes = Map<Text, Write>(), left = versions
+  while left.last() is some(last) {
+    var has_run = false, before_run = 0
+    for row in @nights.all().under((hotel, date)).through((hotel, date, last)).reversed() {
+      version = row.key().2
+      left = left[..left.partition_point(own => own <= version)]
+      if left.last() != some(version) {
+        before_run = version
+        break
+      }
+
+      has_run = true
+    }
+
+    if has_run {
+      run = @night_of(hotel, date, last).writes_since(@night_of(hotel, date, before_run))
+      for room, write in run { writes[room] = write }
+    }
+
+    if before_run == 0 { break }
+  }
+
+  writes
 }
 
 pub fn Ledger.save_receipt(edit self, pass: Pass, id: Code, take receipt: Receipt) {

@@ -142,3 +142,37 @@ test "an undo that's refused changes nothing, and leaves its id free" with scena
     expect hotel.undo(bo, "u1", 7, "slip").int_at("version") == 8
   })
 }
+
+test "an undo covers the held cells that were accepted, and no others" with scenarios {
+  with_server(() => {
+    hotel = slipped_hotel()
+    _ = hotel.paint(hotel.bo, "wide", 6, october(2, 6), `{"set":200}`)
+    _ = hotel.settle("wide", 8, `"accept"`, october(2, 2))
+    _ = hotel.settle("wide", 9, `{"set":180}`, october(3, 3))
+    _ = hotel.settle("wide", 10, `"keep"`, october(4, 4))
+    refused = hotel.paint(hotel.bo, "u1", 11, october(3, 5), `{"undo":"wide"}`)
+    expect refused.status() == 409 and refused.text_at("error") == "nothing_to_undo"
+
+    receipt = hotel.undo(hotel.bo, "u1", 11, "wide")
+    expect receipt.int_at("version") == 12 and receipt.json_at("held") == "[]"
+    expect receipt.json_at("applied") == "[{october(2, 2)},{october(6, 6)}]"
+    expect amounts(hotel, [2, 3, 4, 5, 6]) == ["12.00", "180.00", "12.00", "12.00", "empty"]
+    listed = hotel.ann.get("{hotel.path}/collisions")
+    expect listed.int_at("collisions.size") == 1 and listed.text_at("collisions.0.id") == "wide"
+    expect listed.json_at("collisions.0.held") == "[{october(5, 5)}]"
+  })
+}
+
+test "an accepted cell gets back what the settlement replaced, unless that wasn't seen"
+    with scenarios {
+  with_server(() => {
+    hotel = slipped_hotel()
+    _ = hotel.paint(hotel.bo, "wide", 6, october(2, 3), `{"set":200}`)
+    _ = hotel.paint(hotel.ann, "meanwhile", 8, october(2, 3), `{"set":77}`)
+    _ = hotel.settle("wide", 9, `"accept"`, october(2, 2))
+    _ = hotel.settle("wide", 10, `"accept"`, october(3, 3))
+    expect hotel.undo(hotel.bo, "u1", 10, "wide").json_at("held") == "[{october(3, 3)}]"
+    expect amounts(hotel, [2, 3]) == ["77.00", "200.00"]
+    expect hotel.ann.get("{hotel.path}/collisions/u1").json_at("cells.0.proposed") == "77.00"
+  })
+}
