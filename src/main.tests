@@ -2,7 +2,7 @@
 import json { Json }
 import time { Date }
 import server/scenarios { Reply, kill, start }
-import ./model { Model, Place, Sold, Step, Verdict, last_day }
+import ./model { Fates, Model, Place, Sold, Step, Verdict, last_day }
 import ./scenes { TestHotel, furnished_hotel, june, object, with_server }
 
 type Day = Int where 1 <= it <= last_day
@@ -66,9 +66,11 @@ table Level | amount: Str | cents: Int {
   high      | "151.01"    | 15_101
 }
 
-// `behind` is how many versions old the grid is that the manager sees.
+// `behind` is how many versions old the grid is that the manager sees, and `age` is how many edits
+// have followed an undo's target.
 type Action =
   | paint(behind: Few, block: Block, step: Step)
+  | undo(age: Few, behind: Few, block: Block?)
   | settle(collision: Few, behind: Few, block: Block?, verdict: Verdict)
   | floor(block: Block, is_suite: Bool, level: Level)
   | redefine_suite(follows_twin: Bool, supplement: Few, inherits: Bool?)
@@ -95,8 +97,8 @@ data Listed { id: Text, held: List<Range> }
 data Collisions is Json { version: Int, collisions: List<Listed> }
 data Price { night: Date, room: Text, plan: Text, price: Usd? }
 data Prices is Json { prices: List<Price> }
-data Painted { amount: Usd }
-data Choice { room: Text, night: Date, current: Painted, proposed: Usd }
+data Painted { amount: Usd? }
+data Choice { room: Text, night: Date, current: Painted, proposed: Usd? }
 data Choices is Json { cells: List<Choice> }
 
 data Parts {
@@ -108,7 +110,7 @@ data Parts {
   price: Usd,
 }
 
-data Entry { version: Int, amount: Usd, edit_id: Text, decision: json.RawJson? }
+data Entry { version: Int, amount: Usd?, edit_id: Text, decision: json.RawJson? }
 data Floor { room: Text, amount: Usd }
 data Explanation is Json { breakdown: Parts, floor: Floor?, history: List<Entry> }
 
@@ -123,7 +125,7 @@ fn places_of(ranges: [Range]) -> List<Place> {
   places.sorted()
 }
 
-data Edit { id: Text, base: Int, block: Block, step: Step }
+data Edit { id: Text, base: Int, block: Block, change: Text }
 
 // The server beside its model, with the edits that were sent and what the sales system has.
 data Pair {
@@ -137,12 +139,28 @@ data Pair {
 }
 
 fn Pair.send(self, sent: Edit) -> Reply {
-  @hotel.paint(@hotel.ann, sent.id, sent.base, sent.block.cells(), change_for(sent.step))
+  @hotel.paint(@hotel.ann, sent.id, sent.base, sent.block.cells(), sent.change)
 }
 
-fn Pair.paint(edit self, new: Edit) {
-  reply = @send(new)
-  fates = @model.paint(new.id, new.base, new.block.places(), new.step)
+fn Pair.paint(edit self, base: Int, block: Block, step: Step) {
+  new = Edit { id: "edit{@sent.size}", base, block, change: change_for(step) }
+  fates = @model.paint(new.id, base, block.places(), step)
+  @compare_receipt(new, @send(new), fates)
+}
+
+// With no `block`, this sends no cells, but its retries send the target's.
+fn Pair.undo(edit self, target: Edit, base: Int, block: Block?) {
+  change = object("'undo':'{target.id}'")
+  new = Edit { id: "edit{@sent.size}", base, block: block else target.block, change }
+  reply = if block is none { @hotel.undo(@hotel.ann, new.id, base, target.id) } else { @send(new) }
+  match @model.undo(new.id, base, new.block.places(), target.id) {
+    :unknown_edit => expect reply.status() == 422 and reply.text_at("error") == "unknown_edit"
+    :nothing_to_undo => expect reply.status() == 409 and reply.text_at("error") == "nothing_to_undo"
+    :undone(fates) => @compare_receipt(new, reply, fates)
+  }
+}
+
+fn Pair.compare_receipt(edit self, new: Edit, reply: Reply, fates: Fates) {
   expect reply.status() == 201
   receipt = json.decode<Receipt>(reply.body)
   expect receipt.version == @model.version()
@@ -172,8 +190,10 @@ fn Pair.settle(edit self, id: Str, base: Int, block: Block?, verdict: Verdict) {
 
 fn Pair.act(edit self, action: Action) {
   match action {
-    :paint(behind, block, step) => {
-      @paint(Edit { id: "edit{@sent.size}", base: @model.version() - behind, block, step })
+    :paint(behind, block, step) => @paint(@model.version() - behind, block, step)
+    :undo(age, behind, block) => {
+      (target, _) = @sent[@sent.size - 1 - age % @sent.size]
+      @undo(target, @model.version() - behind, block)
     }
     :settle(number, behind, block, verdict) => {
       @settle(@collided[number % @collided.size], @model.version() - behind, block, verdict)
@@ -236,7 +256,7 @@ fn compare_explanations(hotel: TestHotel, then: Model, day: Int) {
     expect (why.floor?.room else room, why.floor?.amount.units else 0) == then.floor(room, day)
 
     writes = why.history.map((Entry { version, amount, edit_id, decision }) => {
-      model.Write { version, cents: amount.units, edit_id, is_settlement: decision is not none }
+      model.Write { version, cents: amount?.units, edit_id, is_settlement: decision is not none }
     })
 
     expect writes == then.history(room, day).first_items(20)
@@ -248,8 +268,8 @@ fn Pair.compare_choices(self, id: Str) {
   var places = List<Place>()
   for choice in shown.cells {
     place: Place = (choice.room, choice.night.day)
-    expect choice.current.amount.units == @model.grids[@model.version()][place]
-    expect choice.proposed.units == @model.held[(id, place)]
+    expect choice.current.amount?.units == @model.cents_at(@model.version(), place)
+    expect choice.proposed?.units == @model.held[(id, place)]
     places.push(place)
   }
 
@@ -286,16 +306,19 @@ fn Pair.fetch_changes(edit self) {
 
 const week = Block { rooms: :both, one_end: 1, other_end: 7, is_some_days: false }
 
+// This has a collision, and a day that has no price.
+fn opened_pair() -> Pair {
+  var pair = Pair { hotel: furnished_hotel() }
+  for _ in 0..5 { pair.model.next_version([]) }
+  pair.act(:paint(0, week, :set_99_99))
+  pair.act(:paint(0, Block { ..week, is_some_days: true }, :set_150))
+  pair.act(:paint(1, week, :up_10_percent))
+  pair
+}
+
 fn compare(actions: [(Action, Bool)]) {
   with_server(() => {
-    var pair = Pair { hotel: furnished_hotel() }
-    for _ in 0..5 { pair.model.next_version([]) }
-
-    // Start with a collision, and a day that has no price.
-    pair.act(:paint(0, week, :set_99_99))
-    pair.act(:paint(0, Block { ..week, is_some_days: true }, :set_150))
-    pair.act(:paint(1, week, :up_10_percent))
-
+    var pair = opened_pair()
     for (action, fetches) in actions {
       pair.act(action)
       pair.compare_collisions()
@@ -357,4 +380,60 @@ test "they agree on each pair of floors, as a suite stops inheriting and changes
   ]
 
   compare(actions.map(action => (action, true)))
+}
+
+test "they agree on undoing an edit that was settled room by room, and on undoing that"
+    with scenarios {
+  set_time_limit(120s)
+  days = Block { ..week, other_end: last_day }
+  (twins, doubles) = (Block { ..days, rooms: :twin }, Block { ..days, rooms: :double })
+  between: Action = each(:crash, :floor(twins, false, :low), :paint(0, days, :add_3_33))
+  actions: List<Action> = [
+    :paint(3, days, :set_150),
+    :settle(1, 0, twins, :accept),
+    between,
+    :settle(1, 0, doubles, each(Verdict.all)),
+    :settle(0, 0, twins, :accept),
+    :undo(if between is :paint(_, _, _) { 1 } else { 0 }, 0, none),
+    :settle(2, 0, none, :accept),
+    :undo(0, 0, none),
+    :look_back(1, last_day),
+    :retry_edits,
+  ]
+
+  compare(actions.map(action => (action, true)))
+}
+
+test "they agree on emptying an empty cell, and on undoing that" with scenarios {
+  actions: List<Action> = [
+    :paint(0, Block { ..week, other_end: last_day }, :set_150),
+    :undo(0, 0, none),
+    :undo(1, 0, none),
+    :settle(1, 0, none, :accept),
+    :undo(0, 0, none),
+    :undo(2, 0, none),
+  ]
+
+  compare(actions.map(action => (action, true)))
+}
+
+type Prelude = List<Action> where it.size <= 6
+
+// This goes by the prices alone, so it would catch a mistake that the model shares.
+test "undoing a whole edit straight away leaves every price as it was" (
+  prelude: Prelude,
+  behind: Few,
+  block: Block,
+  step: Step,
+) with scenarios {
+  set_time_limit(120s)
+  with_server(() => {
+    var pair = opened_pair()
+    for action in prelude { pair.act(action) }
+    (hotel, version, target) = (pair.hotel, pair.hotel.version(), "edit{pair.sent.size}")
+    before = hotel.changes_since(0)
+    pair.act(:paint(behind, block, step))
+    _ = hotel.undo(hotel.bo, "undo", version + 1, target)
+    expect hotel.changes_since(0) == before and hotel.changes_since(version).is_empty()
+  })
 }

@@ -15,14 +15,18 @@ pub data Fates { applied: List<Place> = [], held: List<Place> = [], unpriced: Li
 
 pub type Ruling = settled(List<Place>) | no_collision | not_held | stale
 
+pub type Undoing = undone(Fates) | unknown_edit | nothing_to_undo
+
 pub data Model {
   // The painted cents at each version, and the places that each version touched.
   grids: List<Map<Place, Int>> = [Map()],
   touched: List<List<Place>> = [[]],
   // The edit that each version painted or settled, and whether it settled it.
   edits: Map<Int, (Text, Bool)> = Map(),
-  // The cents that each edit wanted in each place where it's still held.
-  held: Map<(Text, Place), Int> = Map(),
+  // The versions that settled an edit without accepting it.
+  overruled: List<Int> = [],
+  // The cents that each edit wanted in each place where it's still held, or none to empty it.
+  held: Map<(Text, Place), Int?> = Map(),
   floors: Map<Place, Int> = Map(),
   suite_base: Text = "double",
   supplement: Int = 4_550,
@@ -32,9 +36,12 @@ pub data Model {
 
 pub fn Model.version(self) -> Int { @grids.size - 1 }
 
-pub fn Model.next_version(edit self, writes: [(Place, Int)]) {
+pub fn Model.next_version(edit self, writes: [(Place, Int?)]) {
   var next = copy @grids[@version()]
-  for (place, cents) in writes { next[place] = cents }
+  for (place, cents) in writes {
+    if cents is some(given) { next[place] = given } else { _ = next.swap_remove(place) }
+  }
+
   @grids.push(next)
   @touched.push(writes.map(write => write.0))
 }
@@ -54,7 +61,7 @@ fn meant(step: Step, seen: Int?) -> Int? {
 }
 
 pub fn Model.paint(edit self, id: Str, base: Int, places: [Place], step: Step) -> Fates {
-  var writes = List<(Place, Int)>(), fates = Fates {}
+  var writes = List<(Place, Int?)>(), fates = Fates {}
   for place in places.sorted() {
     cents = meant(step, @grids[base].get(place)) else {
       fates.unpriced.push(place)
@@ -75,6 +82,34 @@ pub fn Model.paint(edit self, id: Str, base: Int, places: [Place], step: Step) -
   fates
 }
 
+pub fn Model.undo(edit self, id: Str, base: Int, places: [Place], target: Str) -> Undoing {
+  versions = @edits.keys().filter(version => @edits[version].0 == target)
+  if not versions.any(version => version <= base) { return :unknown_edit }
+
+  var writes = List<(Place, Int?)>(), fates = Fates {}
+  for place in places.sorted() {
+    written = versions.first_where(version => {
+      @touched[version].has(place) and not @overruled.has(version)
+    }) else continue
+
+    (earlier, given) = (@cents_at(written - 1, place), @cents_at(written, place))
+    if @cents_at(@version(), place) == given and not @is_touched_since(base, place) {
+      writes.push((place, earlier))
+      fates.applied.push(place)
+    } else {
+      @held[(id, place)] = earlier
+      fates.held.push(place)
+    }
+  }
+
+  if fates == Fates {} { return :nothing_to_undo }
+  @next_version(writes)
+  @edits[@version()] = (id, false)
+  :undone(fates)
+}
+
+pub fn Model.cents_at(self, version: Int, place: Place) -> Int? { @grids[version].get(place) }
+
 pub fn Model.held_by(self, id: Str) -> List<Place> {
   @held.keys().filter(key => key.0 == id).map(key => key.1).sorted()
 }
@@ -93,7 +128,7 @@ pub fn Model.settle(
   if chosen.is_empty() { return :not_held }
   if chosen.any(place => @is_touched_since(base, place)) { return :stale }
 
-  var writes = List<(Place, Int)>()
+  var writes = List<(Place, Int?)>()
   for place in chosen {
     wanted = @held.swap_remove((id, place)) else panic("each chosen place is held")
     match verdict {
@@ -105,6 +140,7 @@ pub fn Model.settle(
 
   @next_version(writes)
   @edits[@version()] = (id, true)
+  if verdict is not :accept { @overruled.push(@version()) }
   :settled(chosen)
 }
 
@@ -150,7 +186,7 @@ pub fn Model.prices(self) -> Map<Sold, Int> {
   prices
 }
 
-pub data Write { version: Int, cents: Int, edit_id: Text, is_settlement: Bool }
+pub data Write { version: Int, cents: Int?, edit_id: Text, is_settlement: Bool }
 
 // The writes that led to a room's price, newest first.
 pub fn Model.history(self, room: Str, day: Int) -> List<Write> {
@@ -159,7 +195,7 @@ pub fn Model.history(self, room: Str, day: Int) -> List<Write> {
   for version, places in reverse @touched {
     if not places.has(place) { continue }
     (edit_id, is_settlement) = @edits[version]
-    writes.push(Write { version, cents: @grids[version][place], edit_id, is_settlement })
+    writes.push(Write { version, cents: @cents_at(version, place), edit_id, is_settlement })
   }
 
   writes

@@ -1,4 +1,5 @@
 // Undoing an edit, through the routes. Each write is of the double, in October 2027.
+import tasks
 import server/scenarios { Reply, kill, start }
 import ./scenes { TestHotel, in_october, october, slipped_hotel, with_server }
 
@@ -174,5 +175,51 @@ test "an accepted cell gets back what the settlement replaced, unless that wasn'
     expect hotel.undo(hotel.bo, "u1", 10, "wide").json_at("held") == "[{october(3, 3)}]"
     expect amounts(hotel, [2, 3]) == ["77.00", "200.00"]
     expect hotel.ann.get("{hotel.path}/collisions/u1").json_at("cells.0.proposed") == "77.00"
+  })
+}
+
+test "an emptying collides, even with an edit that saw the cell empty" with scenarios {
+  with_server(() => {
+    (hotel, fifth) = (slipped_hotel(), october(5, 5))
+    _ = hotel.undo(hotel.bo, "u1", 7, "slip")
+    expect hotel.paint(hotel.ann, "late", 6, fifth, `{"set":99}`).json_at("held") == "[{fifth}]"
+    shown = hotel.ann.get("{hotel.path}/collisions/late")
+    expect shown.json_at("cells.0.current") == `{"amount":null,"version":8}`
+    expect shown.json_at("cells.0.proposed") == "99.00"
+
+    expect hotel.settle("late", 7, `"keep"`).text_at("error") == "stale"
+    expect hotel.settle("late", 9, `"keep"`).int_at("version") == 10
+    expect hotel.changes_since(8).is_empty()
+    raise = hotel.paint(hotel.ann, "raise", 10, fifth, `{"percent":10}`)
+    expect raise.json_at("unpriced") == "[{fifth}]"
+    expect hotel.paint(hotel.ann, "reopen", 11, fifth, `{"set":99}`).json_at("applied")
+      == "[{fifth}]"
+  })
+}
+
+test "floors aren't undone, and today's lift the restored amounts" with scenarios {
+  with_server(() => {
+    hotel = slipped_hotel()
+    _ = hotel.set_floors(october(1, 5), "130")
+    expect hotel.undo(hotel.bo, "u1", 7, "slip").json_at("applied") == "[{october(1, 5)}]"
+    expect hotel.changes_since(8).size == 7
+    expect changed(hotel, 8, "double") == ["2: 150.55", "5: null"]
+    expect changed(hotel, 8, "suite")
+      == ["1: 165.50", "2: 196.05", "3: 165.50", "4: 165.50", "5: null"]
+    expect grid(hotel, 5).json_at("nights.0.floors") == `{"double":{"amount":130.00,"version":8}}`
+  })
+}
+
+test "when two managers undo a slip at once, one applies and the other is held" with scenarios {
+  with_server(() => {
+    hotel = slipped_hotel()
+    replies = simulate(only: [], () => tasks.map_index(2, i => {
+      hotel.undo(if i == 0 { hotel.ann } else { hotel.bo }, "u{i}", 7, "slip")
+    }))
+
+    winner = if replies[0].int_at("version") == 8 { 0 } else { 1 }
+    expect replies[winner].json_at("applied") == "[{october(1, 5)}]"
+    expect replies[1 - winner].json_at("held") == "[{october(1, 5)}]"
+    expect hotel.changes_since(6).is_empty()
   })
 }
