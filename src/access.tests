@@ -17,9 +17,12 @@ fn set_up_hotel(name: Str) -> Customer {
 
   suite = `{"base":"double","supplement":45.50,"inherits_floor":true}`
   _ = hotel.regional.put("{hotel.path}/rooms/suite", suite)
-  _ = hotel.set_floors(june(["suite"], 12, 13), "140")
+  _ = hotel.set_floors(june(["suite", "twin"], 12, 13), "140")
+  undo = scenes.object("'undo':'{name}-edit'")
+  expect hotel.paint(hotel.ann, "{name}-undo", 9, june(["twin"], 1, 9), undo).status() == 201
   for path in [
     "grid?from=2027-06-12&through=2027-06-13", "collisions/raise", "prices/2027-06-12/suite/saver",
+    "changes?version=8",
   ] {
     expect hotel.regional.get("{hotel.path}/{path}").status() == 200
   }
@@ -64,11 +67,13 @@ fn replies_to(client: TestClient, hotel: TestHotel, cursor: Str) -> List<Text> {
     "prices?since=6&mark=junk",
     "prices/2027-06-12/double/saver",
     "staff",
+    "changes",
+    "changes?version=7",
   ]
 
   var replies = reads.map(rest => client.get("{hotel.path}/{rest}"))
   (posing, cells) = (TestHotel { ..hotel, regional: client }, june(["double"], 12, 13))
-  for change in [`{"add":-80}`, `{"set":80}`, `{"percent":8}`] {
+  for change in [`{"add":-80}`, `{"set":80}`, `{"percent":8}`, `{"undo":"sale"}`] {
     replies.push(hotel.paint(client, "secret", 7, cells, change))
   }
 

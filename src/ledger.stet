@@ -168,6 +168,17 @@ pub fn Ledger.event(self, pass: Pass, version: Int) -> Event {
   @events.get((pass.hotel, version)) else panic("each version has an event")
 }
 
+// Each version and its event, from `newest` back.
+pub fn Ledger.event_page(
+  self,
+  pass: Pass,
+  newest: Version,
+  cursor: Str,
+) -> store.Page<(Int, Event)> {
+  rows = @events.all().under(pass.hotel).through((pass.hotel, newest))
+  rows.reversed().page(cursor, 50, ((_, version), event) => (version, event))
+}
+
 pub fn Ledger.catalog(self, pass: Pass, version: Version) -> Catalog {
   rows = @catalogs.all().under(pass.hotel).through((pass.hotel, version))
   rows.reversed().limit(1).values().first() else Catalog()

@@ -18,6 +18,7 @@ import ./collisions
 import ./floors
 import ./feed
 import ./explanations
+import ./changes
 import ./state { database }
 
 fn add_routes(edit router: http.Router<Text>) {
@@ -29,6 +30,7 @@ fn add_routes(edit router: http.Router<Text>) {
   floors.add_routes(edit router)
   feed.add_routes(edit router)
   explanations.add_routes(edit router)
+  changes.add_routes(edit router)
   router.health("/healthz", () => true)
 }
 
