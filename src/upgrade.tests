@@ -1,13 +1,19 @@
-// Opens data that was saved before there were marks or inherited floors. Each journal was written
-// by that program, and has the hotel of `scenes.bargain_hotel`. From there, one has a floor of 90
-// on the double as version 6, and the other a floor of 120.
+// Opens journals that earlier releases wrote.
 import server/scenarios { Reply, as_user }
 import ./main
-import ./scenes { TestHotel, all_at, log_in_as, october_1, restore, since }
+import ./scenes { TestHotel, all_at, log_in_as, october, october_1, restore, since }
 
+// These two are from before there were marks or inherited floors, and have the hotel of
+// `scenes.bargain_hotel`. From there, one has a floor of 90 on the double as version 6, and the
+// other a floor of 120.
 const floor_90: [u8] = embed "../test/old_data/floor_90.journal"
 const floor_120: [u8] = embed "../test/old_data/floor_120.journal"
 const path = "/hotels/0664852a4e81c0be714d847a1aecf636"
+
+// This is from before there were undos, and has the hotel of `scenes.slipped_hotel`. From there,
+// "wide" set October 2 to 6 to 200 against version 6, and its October 2 was accepted as version 9.
+const before_undo: [u8] = embed "../test/old_data/before_undo.journal"
+const slipped_path = "/hotels/066485c8ba992021341edb790b7ff9b8"
 
 // The saved admin's password has a real hash, which a scene can't match, so this adds another
 // admin.
@@ -16,13 +22,14 @@ fn with_upgraded_server(scene: fn()) {
   scenarios.run(main.main, autostart: false, settings: settings, scene)
 }
 
-fn open_hotel(journal: [u8]) -> TestHotel {
+fn open_hotel(journal: [u8], hotel_path: Str = path) -> TestHotel {
   restore(Map.of_pairs([("data/state.0", copy journal)]))
   login = log_in_as("heir")
   heir = as_user("heir").with_login(login)
-  expect heir.put("{path}/staff/{login.text_at("id")}", `{"role":"regional_manager"}`).status()
+  expect heir.put("{hotel_path}/staff/{login.text_at("id")}", `{"role":"regional_manager"}`)
+      .status()
     == 200
-  TestHotel { path, regional: heir, ann: heir, bo: heir, sales: heir }
+  TestHotel { path: hotel_path, regional: heir, ann: heir, bo: heir, sales: heir }
 }
 
 fn fetched(hotel: TestHotel, query: Str) -> Reply { hotel.sales.get("{path}/prices?{query}") }
@@ -56,5 +63,20 @@ test "the upgrade moves no price, and an old suite inherits once it's put again"
     expect hotel.changes_since(6) == all_at(["suite"], "90.00")
     why = hotel.ann.get("{path}/prices/2027-10-01/suite/saver?version=6")
     expect why.json_at("breakdown.price") == "50.00" and not why.contains(`"floor"`)
+  })
+}
+
+test "an old edit is in the log, and is undone along with its accepted cells" with scenarios {
+  with_upgraded_server(() => {
+    hotel = open_hotel(before_undo, slipped_path)
+    log = hotel.ann.get("{hotel.path}/changes")
+    expect log.int_at("changes.size") == 9 and log.text_at("changes.1.id") == "wide"
+    expect log.text_at("changes.1.author_name") == "admin"
+
+    expect hotel.undo(hotel.ann, "u1", 9, "wide").json_at("applied")
+      == "[{october(2, 2)},{october(6, 6)}]"
+    expect hotel.changes_since(7).is_empty()
+    expect hotel.undo(hotel.ann, "u2", 10, "slip").json_at("applied") == "[{october(1, 5)}]"
+    expect hotel.changes_since(6).is_empty()
   })
 }
