@@ -6,6 +6,7 @@ import server/http { Request, Response, SignedIn }
 import server/verbs { Verbs }
 import ./access { Pass }
 import ./catalog { Code }
+import ./edits
 import ./grid { Cell }
 import ./ledger { Collision, Instruction, Ledger, Settlement }
 import ./money { Amount }
@@ -15,7 +16,9 @@ import ./state { database }
 pub fn add_routes(edit router: http.Router<Text>) {
   router.read("GET /hotels/:hotel/collisions", list)
   router.read("GET /hotels/:hotel/collisions/:id", show)
-  router.write("POST /hotels/:hotel/collisions/:id/settle", post_settlement)
+  router.with(edits.time_to_undo, group => {
+    group.write("POST /hotels/:hotel/collisions/:id/settle", post_settlement)
+  })
 }
 
 data Wanted is http.Query { cursor: Text = "" }

@@ -12,9 +12,13 @@ import ./ledger { Collision, Instruction, Ledger, Receipt, Version }
 import ./selection { Selection, Spot }
 import ./state { database }
 
+// An undo reads what each of its target's settlements replaced. In the largest hotel, 50 of those
+// with other edits between them take 5 s, and a change would otherwise be stopped after 1 s.
+pub const time_to_undo = http.Options { cpu: 10s }
+
 pub fn add_routes(edit router: http.Router<Text>) {
   router.read("GET /hotels/:hotel/grid", show_grid)
-  router.write("PUT /hotels/:hotel/edits/:id", put_edit)
+  router.with(time_to_undo, group => group.write("PUT /hotels/:hotel/edits/:id", put_edit))
 }
 
 data Wanted is http.Query { from: Date, through: Date, version: Version? = none }

@@ -51,6 +51,29 @@ fn count_prices(api: web.Client, hotel: Str) -> Int {
   }
 }
 
+// Every cell is 110, since the raise was accepted.
+fn check_undos(api: web.Client, hotel: Str) {
+  log = get(api, "/hotels/{hotel}/changes")
+  if log.at("changes").items().count() != 50 { panic("the log's page isn't full") }
+  base = log.at("version").int()
+  for (id, seen, target) in [("undo-raise", base, "raise"), ("undo-opening", base + 1, "opening")] {
+    undo = "'base_version':{seen},'change':\{'undo':'{target}'}"
+    _ = send(api, "PUT", "/hotels/{hotel}/edits/{id}", undo)
+  }
+
+  var count = 0
+  held = get(api, "/hotels/{hotel}/collisions/undo-opening")
+  for cell in held.at("cells").items() {
+    if cell.at("current").at("amount").float() != 300.0 { panic("the raise wasn't undone") }
+    count += 1
+  }
+
+  if count != room_count * night_count { panic("an undo's held cell is lost") }
+  settlement = "'base_version':{base + 2},'decision':'accept'"
+  _ = send(api, "POST", "/hotels/{hotel}/collisions/undo-opening/settle", settlement)
+  if count_prices(api, hotel) != 0 { panic("an emptied cell is still sold") }
+}
+
 fn main() {
   url = settings.url("URL") else panic("URL isn't set")
   var api = web.Client { site: web.site(url) }, server = start()
@@ -108,6 +131,8 @@ fn main() {
 
   why = get(api, "/hotels/{hotel}/prices/2030-01-04/{rooms[0]}/{longest_code(29)}")
   if why.at("breakdown").at("lift_to_floor").float() != 11.9 { panic("the explanation is wrong") }
+
+  check_undos(api, hotel)
 
   // On Windows, :term is a kill.
   stopped = exec.stop(server, :term, 10s)
