@@ -1,7 +1,7 @@
 // One night's selling prices. They're worked out whenever they're read and never stored, so none
 // can lag behind its cell, its plan or its floor.
-import ./catalog { Catalog, Room }
-import ./grid { Night }
+import ./catalog { Catalog, Code, Room }
+import ./grid { Intent, Night }
 import ./money { Amount, Money }
 import ./pricing { Breakdown, Plan, Supplement }
 
@@ -125,4 +125,25 @@ pub fn changes(before: Map<Rate, Money>, after: Map<Rate, Money>) -> Map<Rate, M
   }
 
   changed
+}
+
+// Nothing calls this. It proves that undoing any edit straight away, even another undo, leaves each
+// of a night's prices as it was.
+pub fn undo_restores_prices(
+  defined: Catalog,
+  start: Night,
+  id: Code,
+  intent: Intent,
+  rooms: [Code],
+  version: Int,
+  rate: Rate,
+) -> ProofOnly<Bool> fails nothing {
+  claim result
+
+  var night = copy start
+  _ = night.merge(intent, rooms, version) catch _ { return proof_only(true) }
+  undo = Intent { change: :undo(id), seen: night, undone: night.writes_since(start) }
+  _ = night.merge(undo, rooms, version + 1) catch _ { return proof_only(false) }
+  (before, after) = (quote(defined, start, rate), quote(defined, night, rate))
+  proof_only(before == after)
 }
