@@ -13,7 +13,8 @@ pub Role is Json
 
 pub type Action = see_prices | see_workings | paint | settle | set_floors | define_rates
 
-// `see_workings` covers all that lies behind a price: the grid, the floors and the collisions.
+// `see_workings` covers all that lies behind a price: the grid, the floors, the collisions and the
+// log.
 table may(role: Role, action: Action) -> Bool {
   :regional_manager | _                                      => true
   :revenue_manager  | :see_prices or :see_workings or :paint => true

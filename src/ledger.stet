@@ -248,6 +248,7 @@ pub fn Ledger.intent(self, pass: Pass, sent: Instruction, versions: [Int], date:
 fn Ledger.writes_in(self, hotel: Str, date: Date, versions: [Int]) -> Map<Text, Write> {
   var writes = Map<Text, Write>(), left = versions
   while left.last() is some(last) {
+    // Walk back from `last` to a row that another change saved, or else to the empty version 0.
     var has_run = false, before_run = 0
     for row in @nights.all().under((hotel, date)).through((hotel, date, last)).reversed() {
       version = row.key().2
