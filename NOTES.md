@@ -1,14 +1,17 @@
 # Notes
 
 ## Open questions
-None.
+- **Should a floor win over a lower cap?** The ticket for caps says that a cap covers every night and
+  room, and doesn't mention floors. Rule 4 says that no price falls below its floor. Where both can't
+  hold, the floor wins: with a cap of 149.50 and a floor of 200, the night sells at 200, which is more
+  than the contract allows. Neither setting is refused, and nobody is warned.
 
 ## Rules that must always hold
 1. My edit never overwrites a price that I haven't seen.
 2. A collision holds back only the nights and rooms that both edits touched. The rest applies.
 3. A retried percentage increase applies once.
-4. No price falls below its floor. A room that inherits its base's floor never sells below that
-   floor or its own.
+4. No price falls below its floor, even under a plan whose cap is lower. A room that inherits its
+   base's floor never sells below that floor or its own.
 5. A past version's prices never change, and each price at any version is explained to the cent.
 6. A sales system that fetches the changes gets every changed price, and no others. If it sends its
    marks, that holds even across a restore, or else it's told to start again.
@@ -21,6 +24,9 @@ None.
 11. Undoing a whole edit straight away leaves every price as it was before that edit.
 12. An undo erases no history, and sales systems get every price that it changes or withdraws, and
     no others.
+13. No price is above its plan's cap, unless its floor is, and then it's exactly that floor.
+14. A cap never raises a price, and never moves a price of another plan.
+15. A plan with no cap sells exactly as it did before there were caps.
 
 ## Other rules
 - An edit touches a cell even if it leaves the amount the same. A manager's own edits collide like
@@ -64,7 +70,10 @@ None.
   existed has it false until it's put again.
 - A discount is rounded to the cent before the plan's rounding. So 111.11 less 10%, rounded down to
   1.00, sells at 100.00.
-- Half a cent, or half a rounding step, goes up. A price never rounds to less than one step.
+- Half a cent, or half a rounding step, goes up. A price never rounds to less than one step, though
+  a cap may take it lower.
+- Where a floor is above the cap, `cut_to_cap` still goes all the way down to the cap, and
+  `lift_to_floor` goes from there up to the floor.
 - A room can't be removed, or switch between painted and derived.
 - A mark that isn't that of version `since` gets 409 `history_changed`, even if it's another live
   version's. An empty mark counts as none, and beside a cursor, `since` and `mark` are ignored.
