@@ -1,5 +1,5 @@
 // How a price derives from a painted amount: the room's supplement, the plan's discount, the plan's
-// rounding, and then the floor. The floor comes last so that nothing can undo it.
+// rounding, the plan's cap, and then the floor. The floor comes last so that nothing can undo it.
 import json { Json }
 import ./money { Amount, Money, Percent }
 
@@ -12,16 +12,18 @@ pub data Plan {
   discount_percent: Discount = 0,
   round_to: Amount = 0.01,
   rounding: Direction = :nearest,
+  cap: Amount? = none,
 }
 
 pub Plan is Json
 
-// A price, with what each step added to it. So `discount` is never positive.
+// A price, with what each step added to it. So `discount` and `cut_to_cap` are never positive.
 pub data Breakdown {
   painted: Money,
   supplement: Money,
   discount: Money,
   rounding: Money,
+  cut_to_cap: Money,
   lift_to_floor: Money,
   price: Money,
 }
@@ -34,7 +36,7 @@ pub fn derive(painted: Amount, supplement: Supplement, plan: Plan, floor: Amount
   claim result.price > 0
 
   // The parts add up to the price, and each is what its name says.
-  claim result.price.units == result.rounded_cents() + result.lift_to_floor.units
+  claim result.price.units == result.capped_cents() + result.lift_to_floor.units
   claim result.painted == painted and result.supplement == supplement
   claim money.is_nearest_cent(
     result.discounted_cents(),
@@ -42,19 +44,28 @@ pub fn derive(painted: Amount, supplement: Supplement, plan: Plan, floor: Amount
   )
   claim result.discount <= 0
   claim is_rounded(result.discounted_cents(), result.rounded_cents(), plan)
+  claim result.cut_to_cap <= 0
+  claim if plan.cap is some(cap) and result.rounded_cents() > cap.units {
+    result.capped_cents() == cap.units
+  } else {
+    result.cut_to_cap == 0
+  }
+
   claim result.lift_to_floor == 0
     or (result.lift_to_floor > 0 and floor is some(lowest) and result.price == lowest)
 
   full = painted + supplement
   discounted = money.plus_percent(full, -plan.discount_percent)
   rounded = round(discounted, plan)
-  price = if floor is some(lowest) { max(rounded, lowest) } else { rounded }
+  capped = if plan.cap is some(cap) { min(rounded, cap) } else { rounded }
+  price = if floor is some(lowest) { max(capped, lowest) } else { capped }
   Breakdown {
     painted,
     supplement,
     discount: discounted - full,
     rounding: rounded - discounted,
-    lift_to_floor: price - rounded,
+    cut_to_cap: capped - rounded,
+    lift_to_floor: price - capped,
     price,
   }
 }
@@ -79,6 +90,8 @@ spec fn Breakdown.discounted_cents(self) -> Int {
 }
 
 spec fn Breakdown.rounded_cents(self) -> Int { @discounted_cents() + @rounding.units }
+
+spec fn Breakdown.capped_cents(self) -> Int { @rounded_cents() + @cut_to_cap.units }
 
 spec fn is_rounded(cents: Int, rounded: Int, plan: Plan) -> Bool {
   step = plan.round_to.units

@@ -5,6 +5,7 @@ test "a price takes its supplement, discount, rounding and floor in that order" 
     supplement: 45.50,
     discount: -19.44,
     rounding: -1.06,
+    cut_to_cap: 0,
     lift_to_floor: 2.25,
     price: 137.25,
   }
@@ -25,6 +26,19 @@ test "neither a discount nor rounding makes a room free" {
   expect derive(3, 0, Plan { round_to: 5, rounding: :down }, none).price == 5
 }
 
+test "a cap may be below one step of the rounding" {
+  expect derive(100, 0, Plan { round_to: 5, rounding: each(Direction.all), cap: 0.01 }, none).price
+    == 0.01
+}
+
+test "a floor wins over a lower cap, and changes nothing under a higher one" {
+  plan = Plan { cap: 150 }
+  lifted = derive(300, 0, plan, 200)
+  expect (lifted.cut_to_cap, lifted.lift_to_floor, lifted.price) == (-150, 50, 200)
+  expect derive(each(100, 150, 170), 0, plan, 200).price == 200
+  expect derive(300, 0, plan, each(149.99, 150)) == derive(300, 0, plan, none)
+}
+
 test "the parts add up for any amounts" (
   painted: Amount,
   supplement: Supplement,
@@ -32,6 +46,6 @@ test "the parts add up for any amounts" (
   floor: Amount?,
 ) {
   parts = derive(painted, supplement, plan, floor)
-  expect parts.painted + parts.supplement + parts.discount + parts.rounding + parts.lift_to_floor
-    == parts.price
+  rounded = parts.painted + parts.supplement + parts.discount + parts.rounding
+  expect rounded + parts.cut_to_cap + parts.lift_to_floor == parts.price
 }
