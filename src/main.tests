@@ -60,6 +60,7 @@ table decision_for(verdict: Verdict) -> Str {
   :set_123_45 => `{"set":123.45}`
 }
 
+// A floor or a cap.
 table Level | amount: Str | cents: Int {
   removed   | "null"      | 0
   low       | "120"       | 12_000
@@ -75,6 +76,7 @@ type Action =
   | floor(block: Block, is_suite: Bool, level: Level)
   | redefine_suite(follows_twin: Bool, supplement: Few, inherits: Bool?)
   | toggle_saver
+  | cap(is_saver: Bool, level: Level)
   | look_back(behind: Few, day: Day)
   | retry_edits
   | crash
@@ -106,6 +108,7 @@ data Parts {
   supplement: Usd,
   discount: Usd,
   rounding: Usd,
+  cut_to_cap: Usd,
   lift_to_floor: Usd,
   price: Usd,
 }
@@ -221,6 +224,16 @@ fn Pair.act(edit self, action: Action) {
       (method, plan) = if @model.has_saver { ("DELETE", "") } else { ("PUT", scenes.saver) }
       _ = @hotel.regional.call(method, "{@hotel.path}/plans/saver", plan)
       @model.has_saver = not @model.has_saver
+      @model.caps["saver"] = none
+      @model.next_version([])
+    }
+    :cap(is_saver, level) => {
+      code = if is_saver { "saver" } else { "flex" }
+      others = if is_saver { "'discount_percent':12.5,'round_to':5,'rounding':'down'," } else { "" }
+      plan = object("{others}'cap':{level.amount}")
+      expect @hotel.regional.put("{@hotel.path}/plans/{code}", plan).status() == 200
+      if is_saver { @model.has_saver = true }
+      @model.caps[code] = if level is :removed { none } else { level.cents }
       @model.next_version([])
     }
     :look_back(behind, day) => if @past.get(@model.version() - behind) is some(then) {
@@ -250,8 +263,10 @@ fn compare_explanations(hotel: TestHotel, then: Model, day: Int) {
     }
 
     why = json.decode<Explanation>(reply.body)
-    Parts { painted, supplement, discount, rounding, lift_to_floor, price } = why.breakdown
-    expect [painted, supplement, discount, rounding, lift_to_floor].map(part => part.units) == parts
+    Parts { painted, supplement, discount, rounding, cut_to_cap, lift_to_floor, price } =
+      why.breakdown
+    shown = [painted, supplement, discount, rounding, cut_to_cap, lift_to_floor]
+    expect shown.map(part => part.units) == parts
     expect price.units == parts.sum()
     expect (why.floor?.room else room, why.floor?.amount.units else 0) == then.floor(room, day)
 
@@ -377,6 +392,21 @@ test "they agree on each pair of floors, as a suite stops inheriting and changes
     :redefine_suite(true, 3, true),
     :look_back(1, 2),
     :floor(Block { ..week, rooms: :twin }, false, :low),
+  ]
+
+  compare(actions.map(action => (action, true)))
+}
+
+test "they agree on each pair of a cap and a floor, and on a capped plan that's removed"
+    with scenarios {
+  level = each(Level.all)
+  actions: List<Action> = [
+    :cap(false, level),
+    :floor(Block { ..week, rooms: :double, other_end: 4 }, false, each(Level.all)),
+    :cap(true, level),
+    :toggle_saver,
+    :toggle_saver,
+    :look_back(2, 4),
   ]
 
   compare(actions.map(action => (action, true)))

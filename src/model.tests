@@ -32,6 +32,7 @@ pub data Model {
   supplement: Int = 4_550,
   suite_inherits: Bool = true,
   has_saver: Bool = true,
+  caps: Map<Text, Int?> = Map(),  // by plan
 }
 
 pub fn Model.version(self) -> Int { @grids.size - 1 }
@@ -155,8 +156,8 @@ pub fn Model.floor(self, room: Str, day: Int) -> (Text, Int) {
   if inherited > own { (@suite_base, inherited) } else { (room, own) }
 }
 
-// The painted amount, and what the supplement, discount, rounding and floor each add to it. "saver"
-// takes an eighth off, and rounds down to 5.00.
+// The painted amount, and what the supplement, discount, rounding, cap and floor each add to it.
+// "saver" takes an eighth off, and rounds down to 5.00.
 pub fn Model.parts(self, sold: Sold) -> List<Int>? {
   (room, day, plan) = sold
   if plan == "saver" and not @has_saver { return none }
@@ -164,8 +165,10 @@ pub fn Model.parts(self, sold: Sold) -> List<Int>? {
   full = if room == "suite" { painted + @supplement } else { painted }
   discounted = if plan == "saver" { (full * 7 + 4) / 8 } else { full }
   rounded = if plan == "saver" { discounted / 500 * 500 } else { discounted }
+  cut = if @caps.get(plan) is some(some(cap)) and rounded > cap { cap - rounded } else { 0 }
   (_, floor) = @floor(room, day)
-  [painted, full - painted, discounted - full, rounded - discounted, max(floor - rounded, 0)]
+  lift = max(floor - (rounded + cut), 0)
+  [painted, full - painted, discounted - full, rounded - discounted, cut, lift]
 }
 
 pub fn rates_on(day: Int) -> List<Sold> {

@@ -66,6 +66,19 @@ test "the upgrade moves no price, and an old suite inherits once it's put again"
   })
 }
 
+test "an old plan has no cap until it's put with one" with scenarios {
+  with_upgraded_server(() => {
+    hotel = open_hotel(floor_90)
+    expect not hotel.ann.get("{path}/rates").json_at("plans").contains("cap")
+    _ = hotel.set_floors(october_1("double"), "null")
+    _ = hotel.regional.put("{path}/plans/flex", `{"cap":40}`)
+    expect hotel.changes_since(7) == ["suite flex 40.00"]
+    why = hotel.ann.get("{path}/prices/2027-10-01/suite/flex?version=6")
+    expect why.json_at("breakdown.cut_to_cap") == "0.00"
+    expect why.json_at("breakdown.price") == "57.50"
+  })
+}
+
 test "an old edit is in the log, and is undone along with its accepted cells" with scenarios {
   with_upgraded_server(() => {
     hotel = open_hotel(before_undo, slipped_path)

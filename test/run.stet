@@ -38,16 +38,34 @@ fn get(api: web.Client, path: Url) -> json.Doc { json.parse(api.get(path).body) 
 
 fn longest_code(number: Int) -> Text { number.zero_pad(40) }
 
-fn count_prices(api: web.Client, hotel: Str) -> Int {
-  var page = get(api, "/hotels/{hotel}/prices"), count = 0
+fn count_prices(api: web.Client, hotel: Str, since: Int = 0, highest: F64 = 110.0) -> Int {
+  var page = get(api, "/hotels/{hotel}/prices?since={since}"), count = 0
   loop {
     for item in page.at("prices").items() {
-      if not (90.0 <= item.at("price").float() <= 110.0) { panic("a price is wrong") }
+      if not (90.0 <= item.at("price").float() <= highest) { panic("a price is wrong") }
       count += 1
     }
 
     cursor = page.at("next").opt_text() else return count
     page = get(api, "/hotels/{hotel}/prices?cursor={cursor}")
+  }
+}
+
+// Every cell is 110 and every floor is 90, so a cap of 80 brings each price down to its floor.
+fn check_caps(api: web.Client, hotel: Str) {
+  base = get(api, "/hotels/{hotel}/rates").at("version").int()
+  for i in 0..plan_count {
+    _ = send(
+      api,
+      "PUT",
+      "/hotels/{hotel}/plans/{longest_code(i)}",
+      "'discount_percent':{i},'cap':80",
+    )
+  }
+
+  // The plans with over 18% off were at the floor already.
+  if count_prices(api, hotel, base, 90.0) != room_count * 19 * night_count {
+    panic("the caps changed the wrong prices")
   }
 }
 
@@ -132,6 +150,7 @@ fn main() {
   why = get(api, "/hotels/{hotel}/prices/2030-01-04/{rooms[0]}/{longest_code(29)}")
   if why.at("breakdown").at("lift_to_floor").float() != 11.9 { panic("the explanation is wrong") }
 
+  check_caps(api, hotel)
   check_undos(api, hotel)
 
   // On Windows, :term is a kill.
