@@ -35,6 +35,11 @@ pub fn derive(painted: Amount, supplement: Supplement, plan: Plan, floor: Amount
   claim if floor is some(lowest) { result.price >= lowest }
   claim result.price > 0
 
+  // Only a floor takes a price above its plan's cap.
+  claim if plan.cap is some(cap) and result.price > cap {
+    floor is some(lowest) and result.price == lowest
+  }
+
   // The parts add up to the price, and each is what its name says.
   claim result.price.units == result.capped_cents() + result.lift_to_floor.units
   claim result.painted == painted and result.supplement == supplement
@@ -83,6 +88,22 @@ fn round(amount: Money, plan: Plan) -> Money {
   }
 
   Money.units(max(steps, 1) * step)
+}
+
+// Nothing calls this. It proves that a cap never raises a price, and leaves alone one that's within
+// it.
+pub fn cap_only_lowers(
+  painted: Amount,
+  supplement: Supplement,
+  plan: Plan,
+  floor: Amount?,
+  cap: Amount,
+) -> ProofOnly<Bool> {
+  claim result
+
+  uncapped = derive(painted, supplement, Plan { ..plan, cap: none }, floor).price
+  capped = derive(painted, supplement, Plan { ..plan, cap }, floor).price
+  proof_only(if uncapped <= cap { capped == uncapped } else { capped <= uncapped })
 }
 
 spec fn Breakdown.discounted_cents(self) -> Int {

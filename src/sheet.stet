@@ -147,3 +147,19 @@ pub fn undo_restores_prices(
   (before, after) = (quote(defined, start, rate), quote(defined, night, rate))
   proof_only(before == after)
 }
+
+// Nothing calls this. It proves that putting a plan, with any cap, moves no price of another plan.
+pub fn plan_spares_others(
+  defined: Catalog,
+  night: Night,
+  code: Code,
+  plan: Plan,
+  rate: Rate,
+) -> ProofOnly<Bool> fails nothing {
+  claim result
+
+  var revised = copy defined
+  revised.put_plan(code, plan) catch _ {}
+  (before, after) = (quote(defined, night, rate), quote(revised, night, rate))
+  proof_only(rate.plan == code or before == after)
+}
