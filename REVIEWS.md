@@ -45,3 +45,49 @@ as a bug. A restore here means putting back a copy of the stopped server's data 
    of 1,100 nights was accepted a night at a time, with a floor set on all of them after each. Its
    undo got 422 `over_cpu`. Accepted a week at a time, it took 1.6 s. That history is unlikely, but
    any manager of the hotel can then repeat the wait. Is that acceptable?
+
+## 2027-01-08, a second review, of df45cdf
+
+**No bug found.** This looked where the first review didn't, again on the built server:
+
+- **Upgrades.** Four earlier commits (9ba7680, 2812cea, c8d59ee and 43c1da7) were built, and their
+  data upgraded both in turn and directly, after kills and clean stops. About 2,800 random changes
+  agreed with a new model, including undos of old, partly accepted edits. Past prices, receipts,
+  marks and idempotency keys all lasted. Going back to a release that would drop a cap is refused.
+- **Repeats.** An `Idempotency-Key` from another member, at another hotel, from 16 callers at once,
+  and after a logout, a new password, a kill, a dismissal and a rehiring. Nothing applied twice.
+- **Losing access.** An edit is refused if its author is dismissed, logs out or changes their password
+  while it's being sent. Removing all three regional managers at once left one, in 100 tries.
+- **Cursors** from another list or hotel, cut short or forged, and paging collisions while settling.
+- **Storage.** Writes that fail at a limit on file size get 507, and work once it's lifted. With the
+  data folder replaced in use, they get 503. Twenty copies made during writes each opened with whole
+  edits. In 24 copies with a flipped bit or a missing file, no grid that was read was wrong.
+- **Size.** 60,000 edits of the same nights, 33,000 priced nights, and 22 scattered collisions in the
+  largest hotel. A slow undo holds up other hotels' writes, but not their reads. With those
+  collisions, that hotel worked with `STET_MEMORY` at 512M, but at 128M most whole-grid edits got 500.
+
+Not tried: a disk that's really full, a clock that's set back, and the toolchain's backup tool.
+
+### For the owner to decide
+
+Each of these was seen. None is counted as a bug, and the seven above still stand.
+
+8. **A slip in a settlement can't be undone.** A raise's held night is settled by `{"set":33}`, for
+   330. Undoing the raise gets 201 and doesn't list that night, which still sells at 33 until it's
+   repainted. Should a settlement have an undo?
+9. **An undone slip can still be accepted.** A slip of 12 applies on one night, is held on another,
+   and is undone. Its collision is still listed, with no sign of the undo. Accepting it, even against
+   the version before the undo, sells that night at 12. Should the list say that it was undone?
+10. **A floor that covers no night gets 200.** A floor of 90 for January 4 to 7, 2027, a Monday to a
+    Thursday, with `weekdays` of `fri` and `sat`, gets a version as any floor does. Those nights
+    still sell at 12. NOTES.md allows it. Should it be refused?
+11. **`/healthz` says `ok` while nothing can be saved,** both when writes get 507 and when the data
+    folder has been replaced. Should it fail then, or README.md say to watch the log?
+12. **A member's 21st session ends their least recently used one,** which then gets 401. README.md
+    says only that a logout or a new password ends a token, so sales systems that share an account
+    won't expect it. Should it give that limit, and the library's lifetime of 30 days for a token?
+13. **NOTES.md's rule on weekly patterns promises a little too much.** It says that three or more runs
+    are one range. Held nights of January 4, 6, 8–9, 15–16 and 22–23, 2027 come as three ranges, with
+    the first weekend joined to the 4th and 6th and the other two apart. An edit of Mondays, Wednesdays
+    and Fridays that's held on January 4, 6, 11 and 13 gets two ranges, where one would do. The cells
+    are right in both. Is that compact enough?
