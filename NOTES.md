@@ -1,11 +1,5 @@
 # Notes
 
-## Open questions
-- **Should a floor win over a lower cap?** The ticket for caps says that a cap covers every night and
-  room, and doesn't mention floors. Rule 4 says that no price falls below its floor. Where both can't
-  hold, the floor wins: with a cap of 149.50 and a floor of 200, the night sells at 200, which is more
-  than the contract allows. Neither setting is refused, and nobody is warned.
-
 ## Rules that must always hold
 1. My edit never overwrites a price that I haven't seen.
 2. A collision holds back only the nights and rooms that both edits touched. The rest applies.
@@ -36,7 +30,7 @@
 - If an edit would take any cell out of range, all of it is refused.
 - An edit's id that's reused for another instruction, or by another manager, gets 409.
 - A range in a reply may name `weekdays` even if the edit didn't. Three or more runs of nights that
-  follow a weekly pattern are given as one range.
+  follow a weekly pattern are usually given as one range, but the ranges needn't be the fewest.
 - A held cell goes on selling at its current price, and later edits may paint it.
 - `accept` gives a cell the amount that the held edit's author meant. It doesn't put their
   percentage on top of the other edit.
@@ -47,7 +41,8 @@
 - An edit or a floor whose `weekdays` match none of its dates is accepted, and changes no price.
   Such an undo covers no cell, so it gets 409.
 - An undo covers the selected cells where its target applied or has been settled by `accept`. A cell
-  that was accepted after the undo's `base_version` is covered too, and is held.
+  that was accepted after the undo's `base_version` is covered too, and is held. A settlement's
+  `set` can't be undone, only repainted.
 - An undo's `cells` may reach beyond its target's. As in any edit, an unknown or a derived room gets
   422. Its refusals come in this order: `id_reused`, `unknown_version`, `unknown_edit`, the room's,
   and `nothing_to_undo`.
@@ -72,8 +67,8 @@
   1.00, sells at 100.00.
 - Half a cent, or half a rounding step, goes up. A price never rounds to less than one step, though
   a cap may take it lower.
-- Where a floor is above the cap, `cut_to_cap` still goes all the way down to the cap, and
-  `lift_to_floor` goes from there up to the floor.
+- A floor may be set above a cap, or a cap below a floor, with no refusal or warning. `cut_to_cap`
+  still goes all the way down to the cap, and `lift_to_floor` goes from there up to the floor.
 - A room can't be removed, or switch between painted and derived.
 - A mark that isn't that of version `since` gets 409 `history_changed`, even if it's another live
   version's. An empty mark counts as none, and beside a cursor, `since` and `mark` are ignored.
@@ -85,9 +80,11 @@
 - All of a hotel's amounts are in one unnamed currency, with two decimal places.
 - A hotel always has a regional manager. Hotels and accounts can't be deleted.
 - Anyone may sign up, though they see nothing until they're hired.
+- A token lasts 30 days. A member's 21st session ends the one that they used least recently.
 - A new password ends its member's old one and all their earlier tokens, and leaves their roles. A
   wrong old password gets 403, and a new one that joining would refuse gets 400. Neither changes
   anything. A retry of a change that worked gets 401, even with an `Idempotency-Key`, so a member
   who missed the reply logs in with the new password.
 - A retry with an `Idempotency-Key` gets 409, and not the first reply, if its sender has since been
   dismissed or given another role at any hotel, or if that reply was over 1 MiB.
+- `/healthz` says `ok` even while writes are being refused.

@@ -1,5 +1,8 @@
 # Reviews
 
+The owner has answered all 13 questions below. The ticket "Five ways to go wrong without being told"
+takes up 2, 3, 9, 10 and the second half of 4. The rest are settled as built.
+
 ## 2027-01-08, of 12efa52
 
 **No bug found.** All of this was tried on the built server:
