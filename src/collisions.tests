@@ -1,6 +1,8 @@
 import tasks
 import server/scenarios { Reply, kill, start }
-import ./scenes { disputed_hotel, june, priced_hotel, with_server }
+import ./scenes {
+  TestHotel, disputed_hotel, june, october, priced_hotel, refusal, small_hotel, with_server,
+}
 
 test "a collision is listed as a range, and shown night by night" with scenarios {
   with_server(() => {
@@ -149,5 +151,35 @@ test "a settlement and an edit at once don't overwrite each other" with scenario
     expect replies[0].status() == if is_settled { 200 } else { 409 }
     expect replies[1].json_at(if is_settled { "held" } else { "applied" }) == "[{night}]"
     expect hotel.amount("double", 18) == if is_settled { "110.00" } else { "400.00" }
+  })
+}
+
+// A hotel at version 5, where Ann's "slip" of 12 has applied on October 1, and is held on October
+// 2, which sells at 300.00.
+fn hotel_with_held_slip(name: Str = "seaview") -> TestHotel {
+  hotel = small_hotel(name)
+  _ = hotel.paint(hotel.bo, "festival", 3, october(2, 2), `{"set":300}`)
+  slip = hotel.paint(hotel.ann, "slip", 3, october(1, 2), `{"set":12}`)
+  expect slip.int_at("version") == 5 and slip.json_at("held") == "[{october(2, 2)}]"
+  hotel
+}
+
+test "a regional manager who looked before a slip was undone can't accept it" with scenarios {
+  with_server(() => {
+    hotel = hotel_with_held_slip()
+    expect hotel.undo(hotel.ann, "oops", 5, "slip").int_at("version") == 6
+    if each(false, true) {
+      kill()
+      start([])
+    }
+
+    reply = hotel.settle("slip", 5, `"accept"`)
+    expect hotel.price(2) == "300.00"
+    expect refusal(reply) == "409 stale" and hotel.version() == 6
+
+    listed = hotel.regional.get("{hotel.path}/collisions")
+    expect listed.json_at("collisions.0.held") == "[{october(2, 2)}]"
+    expect listed.text_at("collisions.0.undone_by") == "oops"
+    expect hotel.regional.get("{hotel.path}/collisions/slip").text_at("undone_by") == "oops"
   })
 }

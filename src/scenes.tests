@@ -138,6 +138,22 @@ pub fn october(first: Int, last: Int) -> Text {
   object("'rooms':['double'],'from':'{in_october(first)}','through':'{in_october(last)}'")
 }
 
+// A hotel at version 3, with one room and one plan, which sell at 100.00 from October 1 through 3.
+pub fn small_hotel(name: Str = "seaview") -> TestHotel {
+  hotel = staffed_hotel(name)
+  for path in ["rooms/double", "plans/flex"] { _ = hotel.regional.put("{hotel.path}/{path}", `{}`) }
+  expect hotel.paint(hotel.ann, "open", 2, october(1, 3), `{"set":100}`).int_at("version") == 3
+  hotel
+}
+
+// What the double sells at on a day of October, under the plan "flex".
+pub fn TestHotel.price(self, day: Int) -> Text {
+  @ann.get("{@path}/prices/{in_october(day)}/double/flex").json_at("breakdown.price")
+}
+
+// A reply's status and its error, as in "409 stale".
+pub fn refusal(reply: Reply) -> Text { "{reply.status()} {reply.text_at("error")}" }
+
 // A hotel at version 7, where Ann's "slip" has set the double to 12.00 from October 1 through 5.
 // Before that, it was 120.00, 150.55, 120.00, 120.00 and empty.
 pub fn slipped_hotel() -> TestHotel {
