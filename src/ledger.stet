@@ -92,13 +92,15 @@ pub fn Cause.reach(self) -> Selection? {
 // The `nonce` is random. It's none for a version that was saved before there were marks.
 pub data Event { author: Text, at: Moment, cause: Cause, nonce: Text? = none }
 
-// `accepts` finds the settlements that accepted an edit's held cells, by hotel and edit.
-pub data EventIndexes { accepts: store.Index<(Text, Text)> }
+// By hotel and edit, these find the settlements that accepted its held cells, and its undos.
+pub data EventIndexes { accepts: store.Index<(Text, Text)>, undos: store.Index<(Text, Text)> }
 
 pub EventIndexes is store.Indexes<(Text, Int), Event> {
   fn add_keys(edit self, key: (Text, Int), event: Event) {
-    if event.cause is :settlement(id, Settlement { decision: :accept, .. }) {
-      @accepts.add((key.0, id))
+    match event.cause {
+      :settlement(id, Settlement { decision: :accept, .. }) => @accepts.add((key.0, id))
+      :paint(_, Instruction { change: :undo(target), .. }) => @undos.add((key.0, target))
+      else => {}
     }
   }
 }

@@ -143,3 +143,22 @@ test "a new amount can't pass for another version's" {
   expect broken_rule(:regional_manager, 1, book => book.nights.put(("inn", date, 2), night))
     == "each amount has the version that wrote it"
 }
+
+test "nobody accepts an edit whose undo they haven't seen" {
+  (base_version, decision) = (each(0..=2), each(grid.Decision.accept, :keep, :set(330)))
+  id: Code = each("slip", "another")
+  undo = Instruction { ..instruction(0), change: :undo("slip") }
+  var saved = State {}, tx = saved_state.fake_tx("ann", Moment.epoch())
+  saved.staff.put(("inn", "ann"), :regional_manager)
+  record(edit saved.ledger, 1, :paint("oops", undo))
+  record(edit saved.ledger, 2, :paint("again", undo))
+
+  var changed = copy saved
+  record(edit changed.ledger, 3, :settlement(id, Settlement { base_version, decision }))
+  saved_state.run_rules(saved, changed, edit tx)
+  if id == "slip" and decision is :accept and base_version < 2 {
+    expect tx.broken_rule is some(rule) and "{rule}".contains("whose undo")
+  } else {
+    expect tx.broken_rule is none
+  }
+}

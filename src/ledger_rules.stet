@@ -108,6 +108,16 @@ fn Cause.seen_version(self) -> Version {
   }
 }
 
+// An undo doesn't write the cells that its target has held, so their versions can't show it.
+pub fn Ledger.accepts_only_with_undos_seen(self, before: Ledger) -> Bool {
+  @events.all_changes(before.events, ((hotel, _), _, event) => {
+    some(:settlement(id, settlement)) = event?.cause else return true
+    if settlement.decision is not :accept { return true }
+    undos = before.events.all_with_key(it => it.undos, (hotel, id))
+    undos.after((hotel, settlement.base_version)).count() == 0
+  })
+}
+
 // A settlement goes by a cell's version to tell whether it was seen, and an explanation to tell who
 // wrote it.
 pub fn Ledger.stamps_each_write(self, before: Ledger) -> Bool {

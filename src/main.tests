@@ -95,13 +95,13 @@ data Receipt is Json {
 }
 
 data Settled is Json { version: Int, settled: List<Range>, held: List<Range> }
-data Listed { id: Text, held: List<Range> }
+data Listed { id: Text, held: List<Range>, undone_by: Text? }
 data Collisions is Json { version: Int, collisions: List<Listed> }
 data Price { night: Date, room: Text, plan: Text, price: Usd? }
 data Prices is Json { prices: List<Price> }
 data Painted { amount: Usd? }
 data Choice { room: Text, night: Date, current: Painted, proposed: Usd? }
-data Choices is Json { cells: List<Choice> }
+data Choices is Json { cells: List<Choice>, undone_by: Text? }
 
 data Parts {
   painted: Usd,
@@ -289,6 +289,7 @@ fn Pair.compare_choices(self, id: Str) {
   }
 
   expect places.sorted() == @model.held_by(id)
+  expect shown.undone_by == @model.undos.get(id)?.0
 }
 
 fn Pair.compare_collisions(self) {
@@ -296,6 +297,7 @@ fn Pair.compare_collisions(self) {
   var held = List<(Text, Place)>()
   for collision in listed.collisions {
     for place in places_of(collision.held) { held.push((collision.id, place)) }
+    expect collision.undone_by == @model.undos.get(collision.id)?.0
     @compare_choices(collision.id)
   }
 
@@ -445,6 +447,20 @@ test "they agree on emptying an empty cell, and on undoing that" with scenarios 
   ]
 
   compare(actions.map(action => (action, true)))
+}
+
+test "they agree on settling an edit whose undo was partial, held or undone" with scenarios {
+  set_time_limit(120s)
+  june_2 = Block { ..week, one_end: 2, other_end: 2 }
+  undoing: List<Action> = each(
+    [:undo(0, 0, june_2)],
+    [:paint(0, june_2, :set_150), :undo(1, 0, june_2)],
+    [:undo(0, 0, none), :undo(0, 0, none)],
+  )
+
+  verdict = each(Verdict.all)
+  settling = [2, 1, 0].map(behind => Action.settle(0, behind, none, verdict))
+  compare((undoing + settling).map(action => (action, true)))
 }
 
 type Prelude = List<Action> where it.size <= 6

@@ -25,6 +25,8 @@ pub data Model {
   edits: Map<Int, (Text, Bool)> = Map(),
   // The versions that settled an edit without accepting it.
   overruled: List<Int> = [],
+  // The id and version of each edit's latest undo.
+  undos: Map<Text, (Text, Int)> = Map(),
   // The cents that each edit wanted in each place where it's still held, or none to empty it.
   held: Map<(Text, Place), Int?> = Map(),
   floors: Map<Place, Int> = Map(),
@@ -106,6 +108,7 @@ pub fn Model.undo(edit self, id: Str, base: Int, places: [Place], target: Str) -
   if fates == Fates {} { return :nothing_to_undo }
   @next_version(writes)
   @edits[@version()] = (id, false)
+  @undos[target] = (id, @version())
   :undone(fates)
 }
 
@@ -125,6 +128,7 @@ pub fn Model.settle(
 ) -> Ruling {
   var chosen = @held_by(id)
   if chosen.is_empty() { return :no_collision }
+  if verdict is :accept and @undos.get(id) is some((_, undone)) and base < undone { return :stale }
   if places is some(named) { chosen.retain(place => named.has(place)) }
   if chosen.is_empty() { return :not_held }
   if chosen.any(place => @is_touched_since(base, place)) { return :stale }

@@ -67,6 +67,9 @@ pub State is saved_state.Stored {
 
     tx.guard_rule("each amount has the version that wrote it", book.stamps_each_write(earlier))
 
+    undos_seen = book.accepts_only_with_undos_seen(earlier)
+    tx.guard_rule("nobody accepts an edit whose undo they haven't seen", undos_seen)
+
     tx.guard_rule("a version's event covers all that it reprices", book.stays_within_reach(earlier))
 
     by_admin = staff.all_changes(before.staff, (_, _, _) => tx.role >= access.admin_role)
