@@ -21,6 +21,7 @@
 13. No price is above its plan's cap, unless its floor is, and then it's exactly that floor.
 14. A cap never raises a price, and never moves a price of another plan.
 15. A plan with no cap sells exactly as it did before there were caps.
+16. Nobody accepts an edit that was undone after their `base_version`.
 
 ## Other rules
 - An edit touches a cell even if it leaves the amount the same. A manager's own edits collide like
@@ -38,6 +39,9 @@
   A collision that's fully settled gets 404.
 - A settlement ignores the cells that it names and that aren't held, even in an unknown room. If
   that leaves none, it gets 409.
+- An `accept` from before its edit's latest undo is `stale` whichever cells either of them names.
+- An edit that's wholly held has written nothing to undo, so it gets no `undone_by`. To withdraw it,
+  a regional manager settles it by `keep`.
 - An edit or a floor whose `weekdays` match none of its dates is accepted, and changes no price.
   Such an undo covers no cell, so it gets 409.
 - An undo covers the selected cells where its target applied or has been settled by `accept`. A cell

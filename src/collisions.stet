@@ -29,6 +29,7 @@ data CollisionView is Json {
   at: Moment,
   instruction: Instruction,
   held: List<Selection>,
+  undone_by: Code?,
 }
 
 data CollisionPage is Json { version: Int, collisions: List<CollisionView>, next: Text? }
@@ -39,7 +40,8 @@ fn list(caller: SignedIn<Text>, request: Request, hotel: Str, wanted: Wanted) ->
     page = state.ledger.collision_page(pass, wanted.cursor)
     collisions = page.items.map((Collision { id, version, instruction, held }) => {
       event = state.ledger.event(pass, version)
-      CollisionView { id, author: event.author, at: event.at, instruction, held }
+      undone_by = state.ledger.latest_undo(pass, id)?.id
+      CollisionView { id, author: event.author, at: event.at, instruction, held, undone_by }
     })
 
     CollisionPage { version: state.ledger.version(pass), collisions, next: page.next }
@@ -49,7 +51,7 @@ fn list(caller: SignedIn<Text>, request: Request, hotel: Str, wanted: Wanted) ->
 data Choice { room: Text, night: Date, current: Cell, proposed: Amount? }
 Choice is Json { writes_null = true }
 
-data Choices is Json { version: Int, cells: List<Choice> }
+data Choices is Json { version: Int, undone_by: Code?, cells: List<Choice> }
 
 fn show(caller: SignedIn<Text>, request: Request, hotel: Str, id: Code) -> Choices {
   database.read(request, state => {
@@ -67,7 +69,7 @@ fn show(caller: SignedIn<Text>, request: Request, hotel: Str, id: Code) -> Choic
       }
     }
 
-    Choices { version, cells }
+    Choices { version, undone_by: state.ledger.latest_undo(pass, id)?.id, cells }
   })
 }
 
@@ -99,6 +101,12 @@ fn settle(edit book: Ledger, pass: Pass, now: Moment, id: Code, settlement: Sett
 
   collision = error.found(book.collision(pass, id))
   book.check_version(pass, settlement.base_version)
+  if settlement.decision is :accept
+      and book.latest_undo(pass, id) is some(undo)
+      and undo.version > settlement.base_version {
+    fail error.conflict("That edit has been undone since base_version. Look again.", code: "stale")
+  }
+
   (chosen, rest) = split(collision.spots(), settlement)
   if chosen.is_empty() {
     fail error.conflict("None of those cells is held.", code: "not_held")

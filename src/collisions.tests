@@ -183,3 +183,52 @@ test "a regional manager who looked before a slip was undone can't accept it" wi
     expect hotel.regional.get("{hotel.path}/collisions/slip").text_at("undone_by") == "oops"
   })
 }
+
+test "an undone slip may be kept out or repriced, or accepted once its undo is seen"
+    with scenarios {
+  (base, decision, price) =
+    each((5, `"keep"`, "300.00"), (5, `{"set":330}`, "330.00"), (6, `"accept"`, "12.00"))
+  with_server(() => {
+    hotel = hotel_with_held_slip()
+    _ = hotel.undo(hotel.ann, "oops", 5, "slip")
+    expect hotel.settle("slip", base, decision).int_at("version") == 7
+    expect hotel.price(2) == price
+  })
+}
+
+test "a collision names its edit's latest undo, even one that's partial or undone" with scenarios {
+  with_server(() => {
+    (hotel, other) = (hotel_with_held_slip(), hotel_with_held_slip("inn"))
+    _ = hotel.undo(hotel.ann, "oops", 5, "slip")
+    expect hotel.undo(hotel.ann, "redo", 6, "oops").int_at("version") == 7
+    expect hotel.ann.get("{hotel.path}/collisions/slip").text_at("undone_by") == "oops"
+
+    again = hotel.paint(hotel.ann, "again", 7, october(1, 1), `{"undo":"slip"}`)
+    expect again.int_at("version") == 8
+    expect hotel.ann.get("{hotel.path}/collisions/slip").text_at("undone_by") == "again"
+    expect refusal(hotel.settle("slip", 7, `"accept"`)) == "409 stale"
+
+    // The other hotel's slip has the same id, and no undo.
+    for path in ["collisions", "collisions/slip"] {
+      shown = other.ann.get("{other.path}/{path}")
+      expect shown.status() == 200 and not shown.contains("undone_by")
+    }
+
+    expect other.settle("slip", 5, `"accept"`).status() == 200
+  })
+}
+
+test "of an accept and an undo at once, the accept works only if it came first" with scenarios {
+  with_server(() => {
+    hotel = hotel_with_held_slip()
+    replies = simulate(only: [], () => tasks.map_index(2, i => {
+      if i == 0 { return hotel.settle("slip", 5, `"accept"`) }
+      hotel.undo(hotel.ann, "oops", 5, "slip")
+    }))
+
+    is_accepted = replies[1].int_at("version") == 7
+    expect replies[0].status() == if is_accepted { 200 } else { 409 }
+    expect replies[1].json_at("held") == if is_accepted { "[{october(2, 2)}]" } else { "[]" }
+    expect hotel.price(2) == if is_accepted { "12.00" } else { "300.00" }
+  })
+}

@@ -238,6 +238,16 @@ pub fn Ledger.versions_undone_by(self, pass: Pass, change: Change) -> List<Int> 
   [receipt.version] + accepts.map(key => key.1)
 }
 
+pub data Undo { id: Code, version: Int }
+
+// The latest undo of an edit, whatever came of it.
+pub fn Ledger.latest_undo(self, pass: Pass, target: Code) -> Undo? {
+  undos = @events.all_with_key(it => it.undos, (pass.hotel, target))
+  ((_, version), event) = try undos.reversed().limit(1).to_list().first()
+  :paint(id, _) = event.cause else panic("an undo is an edit")
+  Undo { id, version }
+}
+
 // What an edit asks of one night. `versions` are the `versions_undone_by` its change.
 pub fn Ledger.intent(self, pass: Pass, sent: Instruction, versions: [Int], date: Date) -> Intent {
   seen = @night(pass, date, sent.base_version)

@@ -1,7 +1,7 @@
 // Opens journals that earlier releases wrote.
 import server/scenarios { Reply, as_user }
 import ./main
-import ./scenes { TestHotel, all_at, log_in_as, october, october_1, restore, since }
+import ./scenes { TestHotel, all_at, log_in_as, october, october_1, refusal, restore, since }
 
 // These two are from before there were marks or inherited floors, and have the hotel of
 // `scenes.bargain_hotel`. From there, one has a floor of 90 on the double as version 6, and the
@@ -14,6 +14,14 @@ const path = "/hotels/0664852a4e81c0be714d847a1aecf636"
 // "wide" set October 2 to 6 to 200 against version 6, and its October 2 was accepted as version 9.
 const before_undo: [u8] = embed "../test/old_data/before_undo.journal"
 const slipped_path = "/hotels/066485c8ba992021341edb790b7ff9b8"
+
+// This is from before collisions had `undone_by`, and has two hotels that began as
+// `scenes.small_hotel`. At "seaview", "slip" was held on October 2, and "oops" undid it as version
+// 6. At "inn", versions 4 and 5 are the edit "weekend" and a floor, neither of which covers a
+//    night.
+// That release wrote it in a scene, so its staff can log in here.
+const before_undone_by: [u8] = embed "../test/old_data/before_undone_by.journal"
+const seaview_path = "/hotels/0668a13e0986b855e596c7be03397b01"
 
 // The saved admin's password has a real hash, which a scene can't match, so this adds another
 // admin.
@@ -30,6 +38,15 @@ fn open_hotel(journal: [u8], hotel_path: Str = path) -> TestHotel {
       .status()
     == 200
   TestHotel { path: hotel_path, regional: heir, ann: heir, bo: heir, sales: heir }
+}
+
+fn open_staffed_hotel(name: Str, hotel_path: Str) -> TestHotel {
+  restore(Map.of_pairs([("data/state.0", copy before_undone_by)]))
+  staff = ["rita", "ann", "bo", "sales"].map(person => {
+    as_user(person).with_login(log_in_as("{name}-{person}"))
+  })
+
+  TestHotel { path: hotel_path, regional: staff[0], ann: staff[1], bo: staff[2], sales: staff[3] }
 }
 
 fn fetched(hotel: TestHotel, query: Str) -> Reply { hotel.sales.get("{path}/prices?{query}") }
@@ -91,5 +108,15 @@ test "an old edit is in the log, and is undone along with its accepted cells" wi
     expect hotel.changes_since(7).is_empty()
     expect hotel.undo(hotel.ann, "u2", 10, "slip").json_at("applied") == "[{october(1, 5)}]"
     expect hotel.changes_since(6).is_empty()
+  })
+}
+
+test "an old undo shows on its target's collision, and makes an accept stale" with scenarios {
+  with_upgraded_server(() => {
+    hotel = open_staffed_hotel("seaview", seaview_path)
+    expect hotel.ann.get("{hotel.path}/collisions").text_at("collisions.0.undone_by") == "oops"
+    expect refusal(hotel.settle("slip", 5, `"accept"`)) == "409 stale"
+    expect hotel.ann.get("{hotel.path}/collisions/slip").text_at("undone_by") == "oops"
+    expect hotel.version() == 6 and hotel.price(2) == "300.00"
   })
 }
