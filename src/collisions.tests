@@ -1,7 +1,8 @@
 import tasks
 import server/scenarios { Reply, kill, start }
 import ./scenes {
-  TestHotel, disputed_hotel, june, october, priced_hotel, refusal, small_hotel, with_server,
+  TestHotel, back_up, disputed_hotel, june, october, priced_hotel, refusal, restore, small_hotel,
+  with_server,
 }
 
 test "a collision is listed as a range, and shown night by night" with scenarios {
@@ -230,5 +231,29 @@ test "of an accept and an undo at once, the accept works only if it came first" 
     expect replies[0].status() == if is_accepted { 200 } else { 409 }
     expect replies[1].json_at("held") == if is_accepted { "[{october(2, 2)}]" } else { "[]" }
     expect hotel.price(2) == if is_accepted { "12.00" } else { "300.00" }
+  })
+}
+
+test "a settlement against a version that a restore has lost is refused" with scenarios {
+  with_server(() => {
+    hotel = small_hotel()
+    path = "{hotel.path}/collisions/late"
+    _ = hotel.paint(hotel.ann, "late", 2, october(1, 1), `{"set":120}`)
+    backup = back_up()
+    _ = hotel.paint(hotel.ann, "third", 4, october(3, 3), `{"set":105}`)
+    misled = hotel.having_read(hotel.regional.get(path))
+    restore(backup)
+
+    expect hotel.paint(hotel.bo, "gala", 4, october(1, 1), `{"set":500}`).int_at("version") == 5
+    for decision in [`"accept"`, `"keep"`, `{"set":330}`] {
+      reply = misled.settle("late", 5, decision)
+      expect hotel.price(1) == "500.00"
+      expect refusal(reply) == "409 history_changed"
+    }
+
+    shown = hotel.regional.get(path)
+    expect shown.text_at("cells.0.night") == "2027-10-01"
+    expect hotel.having_read(shown).settle("late", 5, `"accept"`).int_at("version") == 6
+    expect hotel.price(1) == "120.00"
   })
 }

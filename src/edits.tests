@@ -1,6 +1,9 @@
 import tasks
 import server/scenarios { Reply, day, kill, start, wait }
-import ./scenes { TestHotel, furnished_hotel, june, priced_hotel, with_server }
+import ./scenes {
+  TestHotel, back_up, furnished_hotel, june, october, priced_hotel, refusal, restore, small_hotel,
+  with_server,
+}
 
 fn raise(hotel: TestHotel) -> Reply {
   hotel.paint(
@@ -112,5 +115,22 @@ test "an edit that's refused changes nothing" with scenarios {
     expect ann.get("{hotel.path}/grid?from=2027-06-02&through=2027-06-01").status() == 400
     expect ann.get("{hotel.path}/rates").int_at("version") == 7
     expect hotel.amount("twin", 1) == "100.00"
+  })
+}
+
+test "an edit against a version that a restore has lost is refused" with scenarios {
+  with_server(() => {
+    hotel = small_hotel()
+    backup = back_up()
+    _ = hotel.paint(hotel.ann, "third", 3, october(3, 3), `{"set":105}`)
+    misled = hotel.having_read(hotel.october_grid())
+    restore(backup)
+
+    expect hotel.paint(hotel.bo, "gala", 3, october(1, 1), `{"set":500}`).int_at("version") == 4
+    reply = misled.paint(hotel.ann, "raise", 4, october(1, 1), `{"percent":10}`)
+    expect hotel.price(1) == "500.00"
+    expect refusal(reply) == "409 history_changed"
+    expect refusal(misled.undo(hotel.ann, "oops", 4, "gala")) == "409 history_changed"
+    expect hotel.price(1) == "500.00" and hotel.version() == 4
   })
 }

@@ -32,13 +32,25 @@ pub fn sign_up(name: Str) -> (TestClient, Text) {
 // A JSON object, from members that are written with single quotes.
 pub fn object(members: Str) -> Text { "\{{members.replace("'", "\"")}}" }
 
-// A hotel's path, and a client for each role.
+// A hotel's path, and a client for each role. Its edits and settlements send any `mark`, which is
+// JSON.
 pub data TestHotel {
   path: Text,
   regional: TestClient,
   ann: TestClient,
   bo: TestClient,
   sales: TestClient,
+  mark: Text? = none,
+}
+
+// The same hotel, whose managers send the mark that came with this reply, if any did.
+pub fn TestHotel.having_read(self, reply: Reply) -> TestHotel {
+  TestHotel { ..self, mark: if reply.contains(`"mark"`) { reply.json_at("mark") } else { none } }
+}
+
+// The members of a request that say what its sender saw.
+fn TestHotel.against(self, base: Int) -> Text {
+  "'base_version':{base}{@mark.map(mark => ",'mark':{mark}") else ""}"
 }
 
 pub fn hire(admin: TestClient, path: Str, name: Str, role: Str) -> (TestClient, Text) {
@@ -95,10 +107,7 @@ pub fn TestHotel.paint(
   cells: Str,
   change: Str,
 ) -> Reply {
-  author.put(
-    "{@path}/edits/{id}",
-    object("'base_version':{base},'cells':{cells},'change':{change}"),
-  )
+  author.put("{@path}/edits/{id}", object("{@against(base)},'cells':{cells},'change':{change}"))
 }
 
 // A hotel at version 6, where the double and the twin are 100.00 throughout June.
@@ -146,6 +155,10 @@ pub fn small_hotel(name: Str = "seaview") -> TestHotel {
   hotel
 }
 
+pub fn TestHotel.october_grid(self) -> Reply {
+  @ann.get("{@path}/grid?from=2027-10-01&through=2027-10-03")
+}
+
 // What the double sells at on a day of October, under the plan "flex".
 pub fn TestHotel.price(self, day: Int) -> Text {
   @ann.get("{@path}/prices/{in_october(day)}/double/flex").json_at("breakdown.price")
@@ -177,7 +190,7 @@ pub fn slipped_hotel() -> TestHotel {
 
 // This sends no `cells`.
 pub fn TestHotel.undo(self, author: TestClient, id: Str, base: Int, target: Str) -> Reply {
-  author.put("{@path}/edits/{id}", object("'base_version':{base},'change':\{'undo':'{target}'}"))
+  author.put("{@path}/edits/{id}", object("{@against(base)},'change':\{'undo':'{target}'}"))
 }
 
 // The query for the changes that follow a page of prices.
@@ -191,7 +204,7 @@ pub fn TestHotel.amount(self, room: Str, day: Int) -> Text {
 
 // With no `cells`, this settles all that the edit still has held.
 pub fn TestHotel.settle(self, id: Str, base: Int, decision: Str, cells: Str = "null") -> Reply {
-  body = object("'base_version':{base},'cells':{cells},'decision':{decision}")
+  body = object("{@against(base)},'cells':{cells},'decision':{decision}")
   @regional.post("{@path}/collisions/{id}/settle", body)
 }
 
