@@ -1,0 +1,98 @@
+// A manager looks at a hotel, and later writes against what they saw. Before and after they look,
+// it's painted, restarted, and restored from its last few backups, including those of a history
+// that another restore has lost.
+import server/scenarios { Reply, kill, start }
+import ./scenes { Backup, TestHotel, back_up, october, refusal, restore, small_hotel, with_server }
+
+type Day = Int where 1 <= it <= 3
+type Few = Int where 0 <= it <= 2
+type Step = paint(day: Day, level: Few) | restore(age: Few) | restart
+type Steps = List<Step> where it.size <= 4
+
+table View   | path: Str {
+  grid       | "grid?from=2027-10-01&through=2027-10-03"
+  log        | "changes"
+  collisions | "collisions"
+  collision  | "collisions/late"
+}
+
+type Write = raise | undo | accept | keep | reprice
+
+fn Write.send(self, hotel: TestHotel, base: Int) -> Reply {
+  match self {
+    :raise => hotel.paint(hotel.ann, "raise", base, october(1, 3), `{"percent":10}`)
+    :undo => hotel.undo(hotel.ann, "oops", base, "open")
+    :accept => hotel.settle("late", base, `"accept"`)
+    :keep => hotel.settle("late", base, `"keep"`)
+    :reprice => hotel.settle("late", base, `{"set":330}`)
+  }
+}
+
+// `history` has an id for each version. No two have the same, even if they have the same number.
+data World { hotel: TestHotel, history: List<Int>, backups: List<(Backup, List<Int>)> }
+
+fn World.take_step(edit self, step: Step) {
+  match step {
+    :paint(day, level) => {
+      (base, change) = (@hotel.version(), scenes.object("'set':{500 + level}"))
+      expect @hotel.paint(@hotel.bo, "edit{base}", base, october(day, day), change).status() == 201
+      @history.push(@backups.size)
+      @backups.push((back_up(), @history))
+    }
+    :restore(age) => {
+      (backup, history) = @backups[max(@backups.size - 1 - age, 0)]
+      restore(backup)
+      @history = history
+    }
+    :restart => {
+      kill()
+      start([])
+    }
+  }
+}
+
+fn prices(hotel: TestHotel) -> List<Text> { [1, 2, 3].map(day => hotel.price(day)) }
+
+fn play(earlier: [Step], view: View, later: [Step], write: Write) {
+  with_server(() => {
+    hotel = small_hotel()
+    _ = hotel.paint(hotel.ann, "late", 2, october(1, 2), `{"set":120}`)
+    var world = World { hotel, history: [0], backups: [(back_up(), [0])] }
+    for step in earlier { world.take_step(step) }
+
+    shown = hotel.regional.get("{hotel.path}/{view.path}")
+    (base, seen_history, seen_prices) = (shown.int_at("version"), copy world.history, prices(hotel))
+    for step in later { world.take_step(step) }
+
+    (backup, version, before) = (back_up(), hotel.version(), prices(hotel))
+    reply = write.send(hotel.having_read(shown), base)
+    for i, price in prices(hotel) { expect price == before[i] or before[i] == seen_prices[i] }
+
+    if world.history.first_items(seen_history.size) == seen_history {
+      restore(backup)
+      unmarked = write.send(hotel, base)
+      expect reply.status() == unmarked.status() and reply.body == unmarked.body
+    } else {
+      expect refusal(reply) == "409 history_changed" and hotel.version() == version
+    }
+  })
+}
+
+test "a write with a mark replaces no unseen price, and is refused just if its version was lost" (
+  earlier: Steps,
+  view: View,
+  age: Few,
+  later: Steps,
+  write: Write,
+) with scenarios {
+  set_time_limit(120s)
+  play([Step.paint(3, 0)] + earlier, view, [Step.restore(age)] + later, write)
+}
+
+// Generated steps seldom come in this order.
+test "that holds while a lost number is free, once it's used again, and if its version comes back"
+    with scenarios {
+  set_time_limit(120s)
+  later: List<Step> = [:restore(1), :paint(1, 0), :restore(1)]
+  play([:paint(3, 0)], :grid, later[..each(1..=3)], each(Write.all))
+}
