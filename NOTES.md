@@ -1,7 +1,8 @@
 # Notes
 
 ## Rules that must always hold
-1. My edit never overwrites a price that I haven't seen.
+1. My edit or settlement never overwrites a price that I haven't seen. If I send the mark, that holds
+   even across a restore.
 2. A collision holds back only the nights and rooms that both edits touched. The rest applies.
 3. A retried percentage increase applies once.
 4. No price falls below its floor, even under a plan whose cap is lower. A room that inherits its
@@ -36,7 +37,7 @@
 - `accept` gives a cell the amount that the held edit's author meant. It doesn't put their
   percentage on top of the other edit.
 - A settlement is refused whole, with 409, if any of its cells was painted after its `base_version`.
-  A collision that's fully settled gets 404.
+  A collision that's fully settled, or that a restore has lost, gets 404 whatever the mark.
 - A settlement ignores the cells that it names and that aren't held, even in an unknown room. If
   that leaves none, it gets 409.
 - An `accept` from before its edit's latest undo is `stale` whichever cells either of them names.
@@ -48,14 +49,15 @@
   that was accepted after the undo's `base_version` is covered too, and is held. A settlement's
   `set` can't be undone, only repainted.
 - An undo's `cells` may reach beyond its target's. As in any edit, an unknown or a derived room gets
-  422. Its refusals come in this order: `id_reused`, `unknown_version`, `unknown_edit`, the room's,
-  and `nothing_to_undo`.
+  422. Its refusals come in this order: `id_reused`, `history_changed`, `unknown_version`,
+  `unknown_edit`, the room's, and `nothing_to_undo`.
 - An undo without `cells` and one with exactly its target's are the same instruction, so either is a
   retry of the other. A retry of an edit that has been undone gets its first reply, and stays undone.
 - Emptying a cell is a write, even if it was already empty. It collides with edits and makes
   settlements stale.
-- The log's `version` is the hotel's latest, on every page and with any `?version=`. Version 0 has no
-  entry. As in the list of collisions, a cursor that isn't the log's own gets the first page.
+- The log's `version` and `mark` are the hotel's latest, on every page and with any `?version=`.
+  Version 0 has no entry. As in the list of collisions, a cursor that isn't the log's own gets the
+  first page.
 - An amount may be painted below a floor. Only the selling price is lifted, to exactly the floor,
   even if that's off the plan's rounding. Percentages and derived rooms use the painted amount.
 - The latest floor replaces an earlier one, even if it's lower.
@@ -91,4 +93,6 @@
   who missed the reply logs in with the new password.
 - A retry with an `Idempotency-Key` gets 409, and not the first reply, if its sender has since been
   dismissed or given another role at any hotel, or if that reply was over 1 MiB.
+- A settlement that's retried with its `Idempotency-Key` has to have the same body, mark included.
+  Otherwise it gets 409 `key_reused`.
 - `/healthz` says `ok` even while writes are being refused.

@@ -9,7 +9,8 @@ import ./scenes {
 fn set_up_hotel(name: Str) -> Customer {
   (hotel, admin) = (disputed_hotel(name), log_in_admin())
   (spare, spare_id) = hire(admin, hotel.path, "{name}-spare", "regional_manager")
-  _ = hotel.paint(hotel.ann, "{name}-edit", 8, june(["twin"], 1, 9, ["sat"]), `{"add":5}`)
+  marked = hotel.having_read(hotel.ann.get("{hotel.path}/collisions"))
+  _ = marked.paint(hotel.ann, "{name}-edit", 8, june(["twin"], 1, 9, ["sat"]), `{"add":5}`)
   _ = hotel.regional.put("{hotel.path}/plans/{name}-plan", `{}`)
   for query in [since(hotel.sales.get("{hotel.path}/prices")), "cursor={hotel.cursor(6, 10)}"] {
     expect hotel.regional.get("{hotel.path}/prices?{query}").status() == 200
@@ -28,6 +29,7 @@ fn set_up_hotel(name: Str) -> Customer {
   }
 
   _ = hotel.settle("raise", 8, `"accept"`, june(["double"], 12, 12, ["sat"]))
+  expect marked.settle("raise", 8, `"keep"`, june(["double"], 18, 18)).status() == 200
   passwords = `{"old_password":"a long password","new_password":"another long one"}`
   bo = as_user("{name}-bo").with_login(hotel.bo.post("/password", passwords))
   Customer {

@@ -41,15 +41,20 @@ fn Entry.of(version: Int, event: Event) -> Entry {
   }
 }
 
-data ChangePage is Json { version: Int, changes: List<Entry>, next: Text? }
+data ChangePage is Json { version: Int, mark: Text, changes: List<Entry>, next: Text? }
 
 fn list(caller: SignedIn<Text>, request: Request, hotel: Str, wanted: Wanted) -> ChangePage {
-  (latest, page) = database.read(request, state => {
+  (latest, mark, page) = database.read(request, state => {
     pass = access.admit(state, caller, hotel, :see_workings)
     newest = state.ledger.version_or_latest(pass, wanted.version)
-    (state.ledger.version(pass), state.ledger.event_page(pass, newest, wanted.cursor))
+    version = state.ledger.version(pass)
+    (
+      version,
+      state.ledger.mark(pass, version),
+      state.ledger.event_page(pass, newest, wanted.cursor),
+    )
   })
 
   changes = page.items.map(((version, event)) => Entry.of(version, event))
-  ChangePage { version: latest, changes, next: page.next }
+  ChangePage { version: latest, mark, changes, next: page.next }
 }

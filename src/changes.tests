@@ -66,7 +66,9 @@ test "only a hotel's own managers read its log, or undo its edits" with scenario
       expect hotel.undo(client, "u1", 7, "slip").status() == status
     }
 
-    expect rival.ann.get("{rival.path}/changes").body == `{"version":0,"changes":[]}`
+    mark = rival.ann.get("{rival.path}/prices").text_at("mark")
+    expect rival.ann.get("{rival.path}/changes").body
+      == object("'version':0,'mark':'{mark}','changes':[]")
     expect rival.undo(rival.ann, "u1", 0, "slip").text_at("error") == "unknown_edit"
   })
 }

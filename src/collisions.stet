@@ -7,8 +7,8 @@ import server/verbs { Verbs }
 import ./access { Pass }
 import ./catalog { Code }
 import ./edits
-import ./grid { Cell }
-import ./ledger { Collision, Instruction, Ledger, Settlement }
+import ./grid { Cell, Decision }
+import ./ledger { Collision, Instruction, Ledger, Settlement, Version }
 import ./money { Amount }
 import ./selection { Selection, Spot }
 import ./state { database }
@@ -32,7 +32,12 @@ data CollisionView is Json {
   undone_by: Code?,
 }
 
-data CollisionPage is Json { version: Int, collisions: List<CollisionView>, next: Text? }
+data CollisionPage is Json {
+  version: Int,
+  mark: Text,
+  collisions: List<CollisionView>,
+  next: Text?,
+}
 
 fn list(caller: SignedIn<Text>, request: Request, hotel: Str, wanted: Wanted) -> CollisionPage {
   database.read(request, state => {
@@ -44,14 +49,15 @@ fn list(caller: SignedIn<Text>, request: Request, hotel: Str, wanted: Wanted) ->
       CollisionView { id, author: event.author, at: event.at, instruction, held, undone_by }
     })
 
-    CollisionPage { version: state.ledger.version(pass), collisions, next: page.next }
+    version = state.ledger.version(pass)
+    CollisionPage { version, mark: state.ledger.mark(pass, version), collisions, next: page.next }
   })
 }
 
 data Choice { room: Text, night: Date, current: Cell, proposed: Amount? }
 Choice is Json { writes_null = true }
 
-data Choices is Json { version: Int, undone_by: Code?, cells: List<Choice> }
+data Choices is Json { version: Int, mark: Text, undone_by: Code?, cells: List<Choice> }
 
 fn show(caller: SignedIn<Text>, request: Request, hotel: Str, id: Code) -> Choices {
   database.read(request, state => {
@@ -69,8 +75,17 @@ fn show(caller: SignedIn<Text>, request: Request, hotel: Str, id: Code) -> Choic
       }
     }
 
-    Choices { version, undone_by: state.ledger.latest_undo(pass, id)?.id, cells }
+    undone_by = state.ledger.latest_undo(pass, id)?.id
+    Choices { version, mark: state.ledger.mark(pass, version), undone_by, cells }
   })
+}
+
+// A settlement as it's sent. The `mark` is that of `base_version`, and isn't saved.
+data NewSettlement is Json {
+  base_version: Version,
+  mark: Text? = none,
+  cells: Selection? = none,
+  decision: Decision,
 }
 
 data Settled is Json { version: Int, settled: List<Selection>, held: List<Selection> }
@@ -80,15 +95,28 @@ fn post_settlement(
   request: Request,
   hotel: Str,
   id: Code,
-  settlement: Settlement,
+  new: NewSettlement,
 ) -> Response {
+  settlement = Settlement {
+    base_version: new.base_version,
+    cells: new.cells,
+    decision: new.decision,
+  }
+
   database.write(request, caller, (state, tx) => {
     pass = access.admit_writer(state, tx, hotel, :settle)
-    http.json_of(200, settle(edit state.ledger, pass, tx.now, id, settlement))
+    http.json_of(200, settle(edit state.ledger, pass, tx.now, id, settlement, new.mark))
   })
 }
 
-fn settle(edit book: Ledger, pass: Pass, now: Moment, id: Code, settlement: Settlement) -> Settled {
+fn settle(
+  edit book: Ledger,
+  pass: Pass,
+  now: Moment,
+  id: Code,
+  settlement: Settlement,
+  mark: Str?,
+) -> Settled {
   // The held cells that it names are settled, and the rest stay held. The reply lists both.
   claim if succeeds {
     every spot: Spot {
@@ -100,7 +128,7 @@ fn settle(edit book: Ledger, pass: Pass, now: Moment, id: Code, settlement: Sett
   }
 
   collision = error.found(book.collision(pass, id))
-  book.check_version(pass, settlement.base_version)
+  book.check_base(pass, settlement.base_version, mark)
   if settlement.decision is :accept
       and book.latest_undo(pass, id) is some(undo)
       and undo.version > settlement.base_version {

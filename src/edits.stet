@@ -23,7 +23,7 @@ pub fn add_routes(edit router: http.Router<Text>) {
 
 data Wanted is http.Query { from: Date, through: Date, version: Version? = none }
 data NightView is Json { night: Date, cells: Map<Text, Cell>, floors: Map<Text, Floor> }
-data GridView is Json { version: Int, nights: List<NightView> }
+data GridView is Json { version: Int, mark: Text, nights: List<NightView> }
 
 fn show_grid(caller: SignedIn<Text>, request: Request, hotel: Str, wanted: Wanted) -> GridView {
   database.read(request, state => {
@@ -35,12 +35,18 @@ fn show_grid(caller: SignedIn<Text>, request: Request, hotel: Str, wanted: Wante
       NightView { night: date, cells: night.cells, floors: night.floors }
     })
 
-    GridView { version, nights }
+    GridView { version, mark: state.ledger.mark(pass, version), nights }
   })
 }
 
-// An instruction as it's sent. Only an undo may leave out `cells`.
-data NewEdit is Json { base_version: Version, cells: Selection? = none, change: Change }
+// An instruction as it's sent. Only an undo may leave out `cells`. The `mark` is that of
+// `base_version`. It isn't saved, so a retry may have any.
+data NewEdit is Json {
+  base_version: Version,
+  mark: Text? = none,
+  cells: Selection? = none,
+  change: Change,
+}
 
 // Returns none for an undo whose target didn't exist at `base_version`.
 fn NewEdit.instruction(self, book: Ledger, pass: Pass) -> Instruction? {
@@ -86,7 +92,7 @@ fn paint_once(edit book: Ledger, pass: Pass, now: Moment, id: Code, new: NewEdit
     return http.json_of(200, receipt)
   }
 
-  book.check_version(pass, new.base_version)
+  book.check_base(pass, new.base_version, new.mark)
   instruction = sent
     else fail error.new(422, "The hotel had no such edit at base_version.", code: "unknown_edit")
 

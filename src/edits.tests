@@ -118,19 +118,82 @@ test "an edit that's refused changes nothing" with scenarios {
   })
 }
 
+fn raise_october_1(hotel: TestHotel) -> Reply {
+  hotel.paint(hotel.ann, "raise", 4, october(1, 1), `{"percent":10}`)
+}
+
 test "an edit against a version that a restore has lost is refused" with scenarios {
   with_server(() => {
     hotel = small_hotel()
-    backup = back_up()
+    (backup, early) = (back_up(), hotel.having_read(hotel.october_grid()))
     _ = hotel.paint(hotel.ann, "third", 3, october(3, 3), `{"set":105}`)
     misled = hotel.having_read(hotel.october_grid())
     restore(backup)
+    expect refusal(raise_october_1(misled)) == "409 history_changed"
 
     expect hotel.paint(hotel.bo, "gala", 3, october(1, 1), `{"set":500}`).int_at("version") == 4
-    reply = misled.paint(hotel.ann, "raise", 4, october(1, 1), `{"percent":10}`)
-    expect hotel.price(1) == "500.00"
-    expect refusal(reply) == "409 history_changed"
+    expect refusal(raise_october_1(misled)) == "409 history_changed"
     expect refusal(misled.undo(hotel.ann, "oops", 4, "gala")) == "409 history_changed"
     expect hotel.price(1) == "500.00" and hotel.version() == 4
+
+    first = raise_october_1(hotel.having_read(hotel.october_grid()))
+    expect first.status() == 201 and first.int_at("version") == 5
+    for retry in [raise_october_1(misled), raise_october_1(hotel)] {
+      expect retry.status() == 200 and retry.body == first.body
+    }
+
+    expect hotel.price(1) == "550.00"
+
+    // A version that the backup had keeps its mark.
+    late = early.paint(hotel.ann, "late", 3, october(1, 2), `{"set":130}`)
+    expect late.status() == 201 and late.int_at("version") == 6
+    expect late.json_at("held") == "[{october(1, 1)}]"
+    expect late.json_at("applied") == "[{october(2, 2)}]"
+  })
+}
+
+test "the grid, the log and the collisions give their version's mark, as the prices do"
+    with scenarios {
+  with_server(() => {
+    hotel = small_hotel()
+    earlier = hotel.october_grid().text_at("mark")
+    _ = hotel.paint(hotel.ann, "late", 2, october(3, 3), `{"set":105}`)
+    latest = hotel.october_grid().text_at("mark")
+    expect latest != earlier
+    for path in ["changes", "changes?version=3", "collisions", "collisions/late", "prices"] {
+      shown = hotel.ann.get("{hotel.path}/{path}")
+      expect shown.int_at("version") == 4 and shown.text_at("mark") == latest
+    }
+
+    past = hotel.ann.get("{hotel.path}/grid?from=2027-10-01&through=2027-10-01&version=3")
+    expect past.text_at("mark") == earlier
+  })
+}
+
+test "a mark that's missing, null or empty isn't checked" with scenarios {
+  mark: Text? = each(none, some("null"), some(`""`))
+  with_server(() => {
+    hotel = TestHotel { ..small_hotel(), mark }
+    (ann, cells, change) = (hotel.ann, october(1, 1), `{"set":120}`)
+    expect refusal(hotel.paint(ann, "x", 9, cells, change)) == "422 unknown_version"
+    expect hotel.paint(ann, "x", 3, cells, change).status() == 201
+    expect hotel.paint(ann, "late", 3, cells, change).int_at("version") == 5
+    expect refusal(hotel.settle("late", 9, `"keep"`)) == "422 unknown_version"
+    expect hotel.settle("late", 5, `"keep"`).status() == 200
+  })
+}
+
+test "a wrong mark is refused after the id is looked up, and before the rest" with scenarios {
+  with_server(() => {
+    hotel = TestHotel { ..small_hotel(), mark: `"nonsense"` }
+    (ann, cells, change) = (hotel.ann, october(1, 1), `{"set":120}`)
+    expect refusal(hotel.paint(ann, "open", 3, cells, change)) == "409 id_reused"
+    expect hotel.settle("open", 3, `"keep"`).status() == 404
+    for base in [3, 9] {
+      expect refusal(hotel.paint(ann, "x", base, cells, change)) == "409 history_changed"
+    }
+
+    expect refusal(hotel.undo(ann, "x", 3, "nothing")) == "409 history_changed"
+    expect hotel.version() == 3
   })
 }

@@ -59,7 +59,6 @@ pub fn Collision.spots(self) -> List<Spot> {
 
 // With no `cells`, it covers the whole collision.
 pub data Settlement { base_version: Version, cells: Selection? = none, decision: grid.Decision }
-pub Settlement is Json
 
 pub fn Settlement.covers(self, spot: Spot) -> Bool {
   claim result == @includes(spot)
@@ -155,6 +154,19 @@ pub fn Ledger.still_has(self, pass: Pass, version: Version, mark: Str?) -> Bool 
   if version > @version(pass) { return false }
   given = mark else return version == 0 or @event(pass, version).nonce is none
   given == @mark(pass, version)
+}
+
+// Checks the version that a manager says they saw. With no mark, or an empty one, its number is
+// taken on trust.
+pub fn Ledger.check_base(self, pass: Pass, version: Version, mark: Str?) {
+  if mark is some(given) and not given.is_empty() and not @still_has(pass, version, given) {
+    fail error.conflict(
+      "The hotel doesn't have that version now. Look again.",
+      code: "history_changed",
+    )
+  }
+
+  @check_version(pass, version)
 }
 
 // Starts the hotel's next version. The rows that this change saves go under it.

@@ -51,7 +51,7 @@ fn World.take_step(edit self, step: Step) {
   }
 }
 
-fn prices(hotel: TestHotel) -> List<Text> { [1, 2, 3].map(day => hotel.price(day)) }
+fn prices(hotel: TestHotel) -> List<Text?> { [1, 2, 3].map(day => hotel.price(day)) }
 
 fn play(earlier: [Step], view: View, later: [Step], write: Write) {
   with_server(() => {

@@ -43,9 +43,9 @@ pub data TestHotel {
   mark: Text? = none,
 }
 
-// The same hotel, whose managers send the mark that came with this reply, if any did.
+// The same hotel, whose managers send the mark that came with this reply.
 pub fn TestHotel.having_read(self, reply: Reply) -> TestHotel {
-  TestHotel { ..self, mark: if reply.contains(`"mark"`) { reply.json_at("mark") } else { none } }
+  TestHotel { ..self, mark: reply.json_at("mark") }
 }
 
 // The members of a request that say what its sender saw.
@@ -159,9 +159,10 @@ pub fn TestHotel.october_grid(self) -> Reply {
   @ann.get("{@path}/grid?from=2027-10-01&through=2027-10-03")
 }
 
-// What the double sells at on a day of October, under the plan "flex".
-pub fn TestHotel.price(self, day: Int) -> Text {
-  @ann.get("{@path}/prices/{in_october(day)}/double/flex").json_at("breakdown.price")
+// What the double sells at on a day of October, under the plan "flex", if it's on sale.
+pub fn TestHotel.price(self, day: Int) -> Text? {
+  why = @ann.get("{@path}/prices/{in_october(day)}/double/flex")
+  if why.status() == 404 { none } else { why.json_at("breakdown.price") }
 }
 
 // A reply's status and its error, as in "409 stale".
