@@ -1,7 +1,7 @@
 import server/scenarios { kill, start }
 import ./scenes {
-  TestHotel, all_at, bargain_hotel, hire, june, log_in_admin, object, october_1, priced_hotel,
-  with_server,
+  TestHotel, all_at, bargain_hotel, hire, june, log_in_admin, no_nights, object, october_1,
+  priced_hotel, refusal, small_hotel, with_server,
 }
 
 test "a regional manager sets and removes floors" with scenarios {
@@ -109,5 +109,25 @@ test "a suite has the higher of its own floor and its current base's, while it i
     expect hotel.changes_since(12).is_empty()
     _ = hotel.set_floors(october_1("twin"), "100")
     expect hotel.changes_since(13) == all_at(["suite", "twin"], "100.00")
+  })
+}
+
+test "a floor or an edit whose weekdays match none of its dates is refused" with scenarios {
+  with_server(() => {
+    hotel = small_hotel()
+    for amount in ["90", "null"] {
+      expect refusal(hotel.set_floors(no_nights, amount)) == "422 no_nights"
+    }
+
+    expect refusal(hotel.paint(hotel.ann, "weekend", 3, no_nights, `{"set":120}`))
+      == "422 no_nights"
+    undo = hotel.paint(hotel.ann, "oops", 3, no_nights, `{"undo":"open"}`)
+    expect refusal(undo) == "409 nothing_to_undo" and hotel.version() == 3
+
+    to_friday = no_nights.replace("10-07", "10-08")
+    expect hotel.set_floors(to_friday, "90").int_at("version") == 4
+    weekend = hotel.paint(hotel.ann, "weekend", 3, to_friday, `{"set":120}`)
+    expect weekend.status() == 201 and weekend.int_at("version") == 5
+    expect weekend.json_at("applied") == "[{to_friday.replace("10-04", "10-08")}]"
   })
 }

@@ -147,6 +147,10 @@ pub fn october(first: Int, last: Int) -> Text {
   object("'rooms':['double'],'from':'{in_october(first)}','through':'{in_october(last)}'")
 }
 
+// This runs from a Monday through a Thursday.
+pub const no_nights =
+  `{"rooms":["double"],"from":"2027-10-04","through":"2027-10-07","weekdays":["fri","sat"]}`
+
 // A hotel at version 3, with one room and one plan, which sell at 100.00 from October 1 through 3.
 pub fn small_hotel(name: Str = "seaview") -> TestHotel {
   hotel = staffed_hotel(name)
