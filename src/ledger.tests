@@ -162,3 +162,10 @@ test "nobody accepts an edit whose undo they haven't seen" {
     expect tx.broken_rule is none
   }
 }
+
+test "no version is for cells that cover no night" {
+  cells = Selection { ..instruction(1).cells, weekdays: [:fri] }
+  cause = each(Cause.floors(cells), :paint("second", Instruction { ..instruction(1), cells }))
+  expect broken_rule(:regional_manager, 1, book => record(edit book, 2, cause))
+    == "a version's cells cover some night"
+}

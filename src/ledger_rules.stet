@@ -55,6 +55,15 @@ pub inline fn Ledger.holds_until_settled(self, before: Ledger) -> Bool {
   })
 }
 
+// This can't be part of a Selection's type, since earlier releases saved events that break it.
+pub inline fn Ledger.covers_some_night(self, before: Ledger) -> Bool {
+  @events.all_changes(before.events, (_, _, saved) => {
+    event = saved else return true
+    cells = event.cause.reach() else return true
+    not cells.nights().is_empty()
+  })
+}
+
 // Each night or catalog that's saved takes a new version, so this covers those too.
 pub inline fn Ledger.is_by_manager(self, before: Ledger, role_at: fn(Str) -> Role?) -> Bool {
   @versions.all_changes(

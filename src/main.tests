@@ -3,7 +3,7 @@ import json { Json }
 import time { Date }
 import server/scenarios { Reply, kill, start }
 import ./model { Fates, Model, Place, Sold, Step, Verdict, last_day }
-import ./scenes { TestHotel, furnished_hotel, june, object, with_server }
+import ./scenes { TestHotel, furnished_hotel, june, object, refusal, with_server }
 
 type Day = Int where 1 <= it <= last_day
 type Few = Int where 0 <= it <= 3
@@ -147,6 +147,11 @@ fn Pair.send(self, sent: Edit) -> Reply {
 
 fn Pair.paint(edit self, base: Int, block: Block, step: Step) {
   new = Edit { id: "edit{@sent.size}", base, block, change: change_for(step) }
+  if block.places().is_empty() {
+    expect refusal(@send(new)) == "422 no_nights"
+    return
+  }
+
   fates = @model.paint(new.id, base, block.places(), step)
   @compare_receipt(new, @send(new), fates)
 }
@@ -203,7 +208,13 @@ fn Pair.act(edit self, action: Action) {
     }
     :floor(block, is_suite, level) => {
       cells = if is_suite { block.cells_in(["suite"]) } else { block.cells() }
-      expect @hotel.set_floors(cells, level.amount).status() == 200
+      reply = @hotel.set_floors(cells, level.amount)
+      if block.places().is_empty() {
+        expect refusal(reply) == "422 no_nights"
+        return
+      }
+
+      expect reply.status() == 200
       for (room, day) in block.places() {
         place: Place = (if is_suite { "suite" } else { room }, day)
         @model.floors[place] = level.cents
@@ -461,6 +472,21 @@ test "they agree on settling an edit whose undo was partial, held or undone" wit
   verdict = each(Verdict.all)
   settling = [2, 1, 0].map(behind => Action.settle(0, behind, none, verdict))
   compare((undoing + settling).map(action => (action, true)))
+}
+
+test "they agree on each kind of change to some weekdays, which may be no night" with scenarios {
+  day = each(1..=7)
+  block = Block { rooms: :both, one_end: day, other_end: day, is_some_days: true }
+  actions: List<Action> = [
+    :settle(0, 0, block, :accept),
+    :undo(0, 0, block),
+    :floor(block, false, :high),
+    :floor(block, true, :removed),
+    :paint(0, block, :set_150),
+    :paint(1, block, :up_10_percent),
+  ]
+
+  compare(actions.map(action => (action, true)))
 }
 
 type Prelude = List<Action> where it.size <= 6

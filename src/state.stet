@@ -72,6 +72,8 @@ pub State is saved_state.Stored {
 
     tx.guard_rule("a version's event covers all that it reprices", book.stays_within_reach(earlier))
 
+    tx.guard_rule("a version's cells cover some night", book.covers_some_night(earlier))
+
     by_admin = staff.all_changes(before.staff, (_, _, _) => tx.role >= access.admin_role)
     tx.guard_rule("only an admin changes a hotel's staff", by_admin)
 
