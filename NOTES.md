@@ -23,6 +23,7 @@
 14. A cap never raises a price, and never moves a price of another plan.
 15. A plan with no cap sells exactly as it did before there were caps.
 16. Nobody accepts an edit that was undone after their `base_version`.
+17. An edit, a floor or a removal of floors that covers no night is refused, and takes no version.
 
 ## Other rules
 - An edit touches a cell even if it leaves the amount the same. A manager's own edits collide like
@@ -43,8 +44,9 @@
 - An `accept` from before its edit's latest undo is `stale` whichever cells either of them names.
 - An edit that's wholly held has written nothing to undo, so it gets no `undone_by`. To withdraw it,
   a regional manager settles it by `keep`.
-- An edit or a floor whose `weekdays` match none of its dates is accepted, and changes no price.
-  Such an undo covers no cell, so it gets 409.
+- Any other refusal of an edit or a floor comes before `no_nights`. An undo or a settlement of no
+  nights gets 409. Such edits and floors that an earlier release saved stay in the log, and a retry
+  of such an edit gets its first reply.
 - An undo covers the selected cells where its target applied or has been settled by `accept`. A cell
   that was accepted after the undo's `base_version` is covered too, and is held. A settlement's
   `set` can't be undone, only repainted.

@@ -18,7 +18,7 @@ fn set_up_hotel(name: Str) -> Customer {
 
   suite = `{"base":"double","supplement":45.50,"inherits_floor":true}`
   _ = hotel.regional.put("{hotel.path}/rooms/suite", suite)
-  _ = hotel.set_floors(june(["suite", "twin"], 12, 13), "140")
+  _ = hotel.set_floors(june(["suite", "twin"], 12, 18, ["sat", "sun"]), "140")
   undo = scenes.object("'undo':'{name}-edit'")
   expect hotel.paint(hotel.ann, "{name}-undo", 9, june(["twin"], 1, 9), undo).status() == 201
   for path in [
@@ -29,7 +29,7 @@ fn set_up_hotel(name: Str) -> Customer {
   }
 
   _ = hotel.settle("raise", 8, `"accept"`, june(["double"], 12, 12, ["sat"]))
-  expect marked.settle("raise", 8, `"keep"`, june(["double"], 18, 18)).status() == 200
+  expect marked.settle("raise", 8, `"keep"`, june(["double"], 18, 18, ["fri"])).status() == 200
   passwords = `{"old_password":"a long password","new_password":"another long one"}`
   bo = as_user("{name}-bo").with_login(hotel.bo.post("/password", passwords))
   Customer {

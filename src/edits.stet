@@ -111,6 +111,7 @@ fn paint(
   version = book.advance(pass, now, :paint(id, instruction))
   defined = book.catalog(pass, version)
   for room in cells.rooms { defined.check_painted(room) }
+  if instruction.change is not :undo(_) { cells.check_some_night() }
 
   var applied = List<Spot>(), held = List<Spot>(), unpriced = List<Spot>()
   spec start = book

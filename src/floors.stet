@@ -35,6 +35,7 @@ fn set_floors(
   version = book.advance(pass, now, :floors(cells))
   defined = book.catalog(pass, version)
   for room in cells.rooms { defined.check_known(room) }
+  cells.check_some_night()
 
   spec start = book
   for date in cells.nights() {

@@ -131,3 +131,16 @@ test "a floor or an edit whose weekdays match none of its dates is refused" with
     expect weekend.json_at("applied") == "[{to_friday.replace("10-04", "10-08")}]"
   })
 }
+
+test "any other refusal comes before no_nights" with scenarios {
+  with_server(() => {
+    hotel = bargain_hotel()
+    (ann, change) = (hotel.ann, `{"percent":10}`)
+    (loft, suite) = (no_nights.replace("double", "loft"), no_nights.replace("double", "suite"))
+    expect refusal(hotel.set_floors(loft, "90")) == "422 unknown_room"
+    expect refusal(hotel.paint(ann, "x", 5, loft, change)) == "422 unknown_room"
+    expect refusal(hotel.paint(ann, "x", 5, suite, change)) == "422 derived_room"
+    expect refusal(hotel.paint(ann, "x", 9, no_nights, change)) == "422 unknown_version"
+    expect refusal(hotel.paint(ann, "typo", 5, no_nights, change)) == "409 id_reused"
+  })
+}

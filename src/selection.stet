@@ -78,6 +78,12 @@ pub fn Selection.nights(self) -> List<Date> {
   @from.through(@through).filter(night => @has_night(night))
 }
 
+pub fn Selection.check_some_night(self) {
+  if @nights().is_empty() {
+    fail error.new(422, "None of those dates falls on those weekdays.", code: "no_nights")
+  }
+}
+
 pub fn Selection.spots(self) -> List<Spot> {
   claim every spot: Spot { result.has(spot) == @includes(spot) }
 

@@ -1,7 +1,9 @@
 // Opens journals that earlier releases wrote.
 import server/scenarios { Reply, as_user }
 import ./main
-import ./scenes { TestHotel, all_at, log_in_as, october, october_1, refusal, restore, since }
+import ./scenes {
+  TestHotel, all_at, log_in_as, no_nights, october, october_1, refusal, restore, since,
+}
 
 // These two are from before there were marks or inherited floors, and have the hotel of
 // `scenes.bargain_hotel`. From there, one has a floor of 90 on the double as version 6, and the
@@ -22,6 +24,7 @@ const slipped_path = "/hotels/066485c8ba992021341edb790b7ff9b8"
 // That release wrote it in a scene, so its staff can log in here.
 const before_undone_by: [u8] = embed "../test/old_data/before_undone_by.journal"
 const seaview_path = "/hotels/0668a13e0986b855e596c7be03397b01"
+const inn_path = "/hotels/0668a13e0b6f00a84e22774c8aaa9d48"
 
 // The saved admin's password has a real hash, which a scene can't match, so this adds another
 // admin.
@@ -118,5 +121,21 @@ test "an old undo shows on its target's collision, and makes an accept stale" wi
     expect refusal(hotel.settle("slip", 5, `"accept"`)) == "409 stale"
     expect hotel.ann.get("{hotel.path}/collisions/slip").text_at("undone_by") == "oops"
     expect hotel.version() == 6 and hotel.price(2) == "300.00"
+  })
+}
+
+test "an old edit and floor of no nights stay in the log, and the edit can be retried"
+    with scenarios {
+  with_upgraded_server(() => {
+    hotel = open_staffed_hotel("inn", inn_path)
+    retry = hotel.paint(hotel.ann, "weekend", 3, no_nights, `{"set":120}`)
+    expect retry.status() == 200
+    expect retry.body == `{"version":4,"applied":[],"held":[],"unpriced":[]}`
+    expect refusal(hotel.undo(hotel.ann, "oops", 5, "weekend")) == "409 nothing_to_undo"
+    expect hotel.set_floors(october(1, 1), "90").int_at("version") == 6
+
+    log = hotel.ann.get("{hotel.path}/changes")
+    expect log.json_at("changes.1.cells") == no_nights
+    expect log.json_at("changes.2.instruction.cells") == no_nights
   })
 }
