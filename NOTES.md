@@ -9,7 +9,8 @@
    base's floor never sells below that floor or its own.
 5. A past version's prices never change, and each price at any version is explained to the cent.
 6. A sales system that fetches the changes gets every changed price, and no others. If it sends its
-   marks, that holds even across a restore, or else it's told to start again.
+   marks, that holds even across a restore, or else it's told to start again. A night that's new to
+   its dates isn't a change, and needs a full fetch.
 7. Only a hotel's regional managers settle its collisions and set its floors, and only its staff
    see its prices. Only its managers paint them, or see what lies behind them.
 8. A held cell stays held until it's settled, and a settlement changes only the cells that it names.

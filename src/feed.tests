@@ -2,7 +2,7 @@ import tasks
 import server/scenarios { Reply, checkpoint, kill, move_clock, start }
 import ./scenes {
   TestHotel, back_up, bargain_hotel, furnished_hotel, june, object, october_1, priced_hotel,
-  restore, since, staffed_hotel, with_server,
+  restore, since, small_hotel, staffed_hotel, with_server,
 }
 
 fn fetched(hotel: TestHotel, query: Str) -> Reply { hotel.sales.get("{hotel.path}/prices?{query}") }
@@ -214,5 +214,18 @@ test "a fetch of a version that a restore lost can't go on to its next page" wit
     restore(backup)
     expect hotel.paint(hotel.ann, "years", 5, years, `{"set":200}`).int_at("version") == 6
     expect is_history_changed(fetched(hotel, next_page))
+  })
+}
+
+test "a night that's new to a sales system's dates comes only with a full fetch" with scenarios {
+  with_server(() => {
+    hotel = small_hotel()
+    first = fetched(hotel, "through=2027-10-01")
+    expect first.int_at("prices.size") == 1
+    expect fetched(hotel, "through=2027-10-02&{since(first)}").int_at("prices.size") == 0
+
+    full = fetched(hotel, "through=2027-10-02")
+    expect full.int_at("prices.size") == 2 and full.text_at("prices.1.night") == "2027-10-02"
+    expect [0, 1].all(i => full.json_at("prices.{i}.price") == "100.00")
   })
 }
