@@ -1,5 +1,7 @@
 import server/scenarios { anonymous }
-import ./scenes { hire, log_in_admin, sign_up, staffed_hotel, with_server }
+import ./scenes {
+  back_up, hire, log_in_admin, october, restore, sign_up, small_hotel, staffed_hotel, with_server,
+}
 
 test "only an admin creates a hotel" with scenarios {
   with_server(() => {
@@ -64,5 +66,21 @@ test "the 201st hotel and the 201st of the staff are on a second page" with scen
       expect first.int_at("{list}.size") == 200 and second.int_at("{list}.size") == 1
       expect not first.contains(second.text_at("{list}.0.id"))
     }
+  })
+}
+
+test "a dismissal or a change of role has to be repeated after a restore" with scenarios {
+  (method, body, status) = each(("DELETE", "", 404), ("PUT", `{"role":"sales"}`, 403))
+  with_server(() => {
+    (hotel, admin) = (small_hotel(), log_in_admin())
+    (cy, id) = hire(admin, hotel.path, "cy", "revenue_manager")
+    backup = back_up()
+    _ = admin.call(method, "{hotel.path}/staff/{id}", body)
+    expect hotel.paint(cy, "first", 3, october(1, 1), `{"set":12}`).status() == status
+
+    restore(backup)
+    expect hotel.paint(cy, "second", 3, october(1, 1), `{"set":12}`).status() == 201
+    _ = admin.call(method, "{hotel.path}/staff/{id}", body)
+    expect hotel.paint(cy, "third", 4, october(1, 1), `{"set":12}`).status() == status
   })
 }
