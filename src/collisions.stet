@@ -127,6 +127,11 @@ fn settle(
     }
   }
 
+  // Nothing is saved until the version and the mark that were sent have passed their check.
+  claim before Ledger.advance {
+    Ledger.check_base(version: settlement.base_version, mark: mark) returned _
+  }
+
   collision = error.found(book.collision(pass, id))
   book.check_base(pass, settlement.base_version, mark)
   if settlement.decision is :accept

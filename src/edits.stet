@@ -82,6 +82,11 @@ fn paint_once(edit book: Ledger, pass: Pass, now: Moment, id: Code, new: NewEdit
   claim if succeeds { book.has_receipt(pass, id) }
   claim if (old book).has_receipt(pass, id) { identical(book, old book) }
 
+  // No new edit is saved until the version and the mark that were sent have passed their check.
+  claim before Ledger.advance {
+    Ledger.check_base(version: new.base_version, mark: new.mark) returned _
+  }
+
   sent = new.instruction(book, pass)
   if book.receipt(pass, id) is some(receipt) {
     author = book.event(pass, receipt.version).author

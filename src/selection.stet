@@ -79,6 +79,8 @@ pub fn Selection.nights(self) -> List<Date> {
 }
 
 pub fn Selection.check_some_night(self) {
+  claim succeeds == any night: Date { @includes_night(night) }
+
   if @nights().is_empty() {
     fail error.new(422, "None of those dates falls on those weekdays.", code: "no_nights")
   }
