@@ -87,7 +87,7 @@ fn check_undos(api: web.Client, hotel: Str) {
   }
 
   if count != room_count * night_count { panic("an undo's held cell is lost") }
-  settlement = "'base_version':{base + 2},'decision':'accept'"
+  settlement = "'base_version':{base + 2},'mark':'{held.at("mark").text()}','decision':'accept'"
   _ = send(api, "POST", "/hotels/{hotel}/collisions/undo-opening/settle", settlement)
   if count_prices(api, hotel) != 0 { panic("an emptied cell is still sold") }
 }
@@ -120,7 +120,8 @@ fn main() {
     "/hotels/{hotel}/edits/festival",
     "{cells},'base_version':{base},'change':\{'set':300}",
   )
-  raise = "{cells},'base_version':{base},'change':\{'percent':10}"
+  seen = get(api, "/hotels/{hotel}/grid?from=2027-01-01&through=2030-01-04&version={base}")
+  raise = "{cells},'base_version':{base},'mark':'{seen.at("mark").text()}','change':\{'percent':10}"
   _ = send(api, "PUT", "/hotels/{hotel}/edits/raise", raise)
 
   mark = get(api, "/hotels/{hotel}/prices").at("mark").text()
