@@ -3,7 +3,8 @@ import server/access_test { Customer }
 import server/request_search
 import server/scenarios { Reply, TestClient, anonymous, as_user }
 import ./scenes {
-  TestHotel, disputed_hotel, hire, june, log_in_admin, priced_hotel, sign_up, since, with_server,
+  TestHotel, disputed_hotel, hire, june, log_in_admin, object, priced_hotel, sign_up, since,
+  with_server,
 }
 
 fn set_up_hotel(name: Str) -> Customer {
@@ -19,7 +20,7 @@ fn set_up_hotel(name: Str) -> Customer {
   suite = `{"base":"double","supplement":45.50,"inherits_floor":true}`
   _ = hotel.regional.put("{hotel.path}/rooms/suite", suite)
   _ = hotel.set_floors(june(["suite", "twin"], 12, 18, ["sat", "sun"]), "140")
-  undo = scenes.object("'undo':'{name}-edit'")
+  undo = object("'undo':'{name}-edit'")
   expect hotel.paint(hotel.ann, "{name}-undo", 9, june(["twin"], 1, 9), undo).status() == 201
   for path in [
     "grid?from=2027-06-12&through=2027-06-13", "collisions/raise", "prices/2027-06-12/suite/saver",

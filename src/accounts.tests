@@ -2,7 +2,7 @@ import tasks
 import server/scenarios {
   Reply, TestClient, anonymous, as_user, checkpoint, count_writes_containing, kill, start,
 }
-import ./scenes { june, log_in_as, log_in_admin, object, priced_hotel, sign_up, with_server }
+import ./scenes { june, log_in_admin, log_in_as, object, priced_hotel, sign_up, with_server }
 
 const first = "a long password"
 const second = "another long one"

@@ -1,37 +1,22 @@
 // A plan's cap, through the routes. Each edit is of the double, in October 2027.
 import server/scenarios { Reply, kill, start }
-import ./scenes { TestHotel, in_october, object, october, staffed_hotel, with_server }
+import ./scenes { TestHotel, hotel_with, in_october, october, with_server }
 
 // A hotel at version 6, where the double is 120.00, 300.00 and 120.00 from October 1 through 3.
 fn festival_hotel() -> TestHotel {
-  hotel = staffed_hotel()
-  definitions = [
-    ("rooms/double", `{}`),
-    ("rooms/suite", `{"base":"double","supplement":45.50}`),
-    ("plans/flex", `{}`),
-    ("plans/corp", `{"discount_percent":10,"round_to":1}`),
-  ]
-
-  for (path, body) in definitions {
-    expect hotel.regional.put("{hotel.path}/{path}", body).status() == 200
-  }
-
-  _ = hotel.paint(hotel.ann, "open", 4, october(1, 3), `{"set":120}`)
-  expect hotel.paint(hotel.ann, "fair", 5, october(2, 2), `{"set":300}`).int_at("version") == 6
+  hotel = hotel_with([:double, :suite, :flex, :corp])
+  _ = hotel.paint(hotel.ann, "open", 4, october(["double"], 1, 3), `{"set":120}`)
+  expect hotel.paint(hotel.ann, "fair", 5, october(["double"], 2, 2), `{"set":300}`)
+      .int_at("version")
+    == 6
   hotel
 }
 
 // The same at version 7, where "corp" has a cap of 149.50.
 fn capped_hotel() -> TestHotel {
   hotel = festival_hotel()
-  expect put_corp(hotel, "149.50").int_at("version") == 7
+  expect hotel.define(:corp, cap: "149.50").int_at("version") == 7
   hotel
-}
-
-fn put_corp(hotel: TestHotel, cap: Str?) -> Reply {
-  setting = cap.map(given => ",'cap':{given}") else ""
-  body = object("'discount_percent':10,'round_to':1{setting}")
-  hotel.regional.put("{hotel.path}/plans/corp", body)
 }
 
 // The changed prices, in order of their days, rooms and plans.
@@ -90,10 +75,10 @@ test "an explanation has the cut and the cap of its version" with scenarios {
 test "a cap comes after the rounding, and may be off it" with scenarios {
   with_server(() => {
     hotel = festival_hotel()
-    expect put_corp(hotel, "148.97").int_at("version") == 7
+    expect hotel.define(:corp, cap: "148.97").int_at("version") == 7
     expect parts(explain_suite(hotel, 1))
       == ["120.00", "45.50", "-16.55", "0.05", "-0.03", "0.00", "148.97"]
-    expect put_corp(hotel, "149").int_at("version") == 8
+    expect hotel.define(:corp, cap: "149").int_at("version") == 8
     expect parts(explain_suite(hotel, 1))
       == ["120.00", "45.50", "-16.55", "0.05", "0.00", "0.00", "149.00"]
   })
@@ -103,12 +88,12 @@ test "edits work from the painted amount, and a price that stays at the cap isn'
     with scenarios {
   with_server(() => {
     hotel = capped_hotel()
-    _ = hotel.paint(hotel.ann, "raise", 7, october(2, 2), `{"percent":10}`)
+    _ = hotel.paint(hotel.ann, "raise", 7, october(["double"], 2, 2), `{"percent":10}`)
     shown = hotel.ann.get("{hotel.path}/grid?from=2027-10-02&through=2027-10-02")
     expect shown.json_at("nights.0.cells.double.amount") == "330.00"
     expect changed(hotel, 7) == ["2 double flex 330.00", "2 suite flex 375.50"]
 
-    _ = hotel.paint(hotel.ann, "drop", 8, october(2, 2), `{"set":150}`)
+    _ = hotel.paint(hotel.ann, "drop", 8, october(["double"], 2, 2), `{"set":150}`)
     expect changed(hotel, 8)
       == ["2 double corp 135.00", "2 double flex 150.00", "2 suite flex 195.50"]
     expect hotel.undo(hotel.ann, "undo", 9, "drop").int_at("version") == 10
@@ -120,7 +105,7 @@ test "a plan that's put without a cap, or with null, loses the one that it had" 
   cap: Str? = each(none, some("null"))
   with_server(() => {
     hotel = capped_hotel()
-    reply = put_corp(hotel, cap)
+    reply = hotel.define(:corp, cap: cap)
     expect reply.int_at("version") == 8 and reply.json_at("plans.corp") == uncapped_corp
     expect changed(hotel, 7) == ["2 double corp 270.00", "2 suite corp 311.00"]
     expect changed(hotel, 6).is_empty()
@@ -133,32 +118,32 @@ test "a cap needs a regional manager, and has to be an amount" with scenarios {
   with_server(() => {
     hotel = festival_hotel()
     for cap in ["0", "-5", "149.505", "1000000000.01", "1e30", `"149.505"`, `""`, "true", "[]"] {
-      expect put_corp(hotel, cap).status() == 400
+      expect hotel.define(:corp, cap: cap).status() == 400
     }
 
     expect hotel.ann.put("{hotel.path}/plans/corp", capped_corp).status() == 403
     expect hotel.version() == 6
-    expect put_corp(hotel, "1000000000").int_at("version") == 7
+    expect hotel.define(:corp, cap: "1000000000").int_at("version") == 7
     expect changed(hotel, 6).is_empty()
-    expect put_corp(hotel, "0.01").json_at("plans.corp.cap") == "0.01"
+    expect hotel.define(:corp, cap: "0.01").json_at("plans.corp.cap") == "0.01"
 
     // Like any amount, it may be in quotes.
-    expect put_corp(hotel, `"149.50"`).json_at("plans.corp") == capped_corp
+    expect hotel.define(:corp, cap: `"149.50"`).json_at("plans.corp") == capped_corp
   })
 }
 
 test "a floor above the cap wins, on just its own night" with scenarios {
   with_server(() => {
     hotel = capped_hotel()
-    expect hotel.set_floors(october(2, 2), "200").int_at("version") == 8
+    expect hotel.set_floors(october(["double"], 2, 2), "200").int_at("version") == 8
     expect changed(hotel, 7) == ["2 double corp 200.00", "2 suite corp 200.00"]
     why = explain_suite(hotel, 2)
     expect parts(why) == ["300.00", "45.50", "-34.55", "0.05", "-161.50", "50.50", "200.00"]
     expect why.text_at("floor.room") == "double"
 
-    expect put_corp(hotel, "140").int_at("version") == 9
+    expect hotel.define(:corp, cap: "140").int_at("version") == 9
     expect changed(hotel, 8) == ["1 suite corp 140.00", "3 suite corp 140.00"]
-    _ = hotel.set_floors(october(2, 2), "null")
+    _ = hotel.set_floors(october(["double"], 2, 2), "null")
     expect changed(hotel, 9) == ["2 double corp 140.00", "2 suite corp 140.00"]
   })
 }

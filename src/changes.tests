@@ -14,7 +14,7 @@ fn countdown(first: Int, last: Int) -> List<Int> {
 test "the log lists each version, newest first" with scenarios {
   with_server(() => {
     hotel = slipped_hotel()
-    _ = hotel.paint(hotel.ann, "raise", 7, october(4, 5), `{"percent":10}`)
+    _ = hotel.paint(hotel.ann, "raise", 7, october(["double"], 4, 5), `{"percent":10}`)
     _ = hotel.undo(hotel.bo, "u1", 8, "slip")
     _ = hotel.settle("u1", 9, `"accept"`)
     log = hotel.ann.get("{hotel.path}/changes")
@@ -28,15 +28,15 @@ test "the log lists each version, newest first" with scenarios {
       == ["seaview-rita", "seaview-bo", "seaview-ann"]
     expect log.text_at("changes.0.decision") == "accept"
     expect log.json_at("changes.1.instruction")
-      == object("'base_version':8,'cells':{october(1, 5)},'change':\{'undo':'slip'}")
+      == object("'base_version':8,'cells':{october(["double"], 1, 5)},'change':\{'undo':'slip'}")
 
     why = hotel.ann.get("{hotel.path}/prices/2027-10-01/double/flex")
     expect log.text_at("changes.1.at") == why.text_at("history.0.at")
 
-    _ = hotel.set_floors(october(1, 2), "130")
+    _ = hotel.set_floors(october(["double"], 1, 2), "130")
     later = hotel.regional.get("{hotel.path}/changes")
     expect later.text_at("changes.0.kind") == "floors"
-    expect later.json_at("changes.0.cells") == october(1, 2)
+    expect later.json_at("changes.0.cells") == october(["double"], 1, 2)
   })
 }
 
@@ -78,7 +78,7 @@ test "a change between pages causes no gap or repeat" with scenarios {
     hotel = slipped_hotel()
     path = "{hotel.path}/changes"
     for base in 7..120 {
-      _ = hotel.paint(hotel.ann, "e{base}", base, october(1, 1), `{"add":1}`)
+      _ = hotel.paint(hotel.ann, "e{base}", base, october(["double"], 1, 1), `{"add":1}`)
     }
 
     first = hotel.ann.get(path)

@@ -159,9 +159,9 @@ test "a settlement and an edit at once don't overwrite each other" with scenario
 // 2, which sells at 300.00.
 fn hotel_with_held_slip(name: Str = "seaview") -> TestHotel {
   hotel = small_hotel(name)
-  _ = hotel.paint(hotel.bo, "festival", 3, october(2, 2), `{"set":300}`)
-  slip = hotel.paint(hotel.ann, "slip", 3, october(1, 2), `{"set":12}`)
-  expect slip.int_at("version") == 5 and slip.json_at("held") == "[{october(2, 2)}]"
+  _ = hotel.paint(hotel.bo, "festival", 3, october(["double"], 2, 2), `{"set":300}`)
+  slip = hotel.paint(hotel.ann, "slip", 3, october(["double"], 1, 2), `{"set":12}`)
+  expect slip.int_at("version") == 5 and slip.json_at("held") == "[{october(["double"], 2, 2)}]"
   hotel
 }
 
@@ -179,7 +179,7 @@ test "a regional manager who looked before a slip was undone can't accept it" wi
     expect refusal(reply) == "409 stale" and hotel.version() == 6
 
     listed = hotel.regional.get("{hotel.path}/collisions")
-    expect listed.json_at("collisions.0.held") == "[{october(2, 2)}]"
+    expect listed.json_at("collisions.0.held") == "[{october(["double"], 2, 2)}]"
     expect listed.text_at("collisions.0.undone_by") == "oops"
     expect hotel.regional.get("{hotel.path}/collisions/slip").text_at("undone_by") == "oops"
   })
@@ -204,7 +204,7 @@ test "a collision names its edit's latest undo, even one that's partial or undon
     expect hotel.undo(hotel.ann, "redo", 6, "oops").int_at("version") == 7
     expect hotel.ann.get("{hotel.path}/collisions/slip").text_at("undone_by") == "oops"
 
-    again = hotel.paint(hotel.ann, "again", 7, october(1, 1), `{"undo":"slip"}`)
+    again = hotel.paint(hotel.ann, "again", 7, october(["double"], 1, 1), `{"undo":"slip"}`)
     expect again.int_at("version") == 8
     expect hotel.ann.get("{hotel.path}/collisions/slip").text_at("undone_by") == "again"
     expect refusal(hotel.settle("slip", 7, `"accept"`)) == "409 stale"
@@ -229,7 +229,8 @@ test "of an accept and an undo at once, the accept works only if it came first" 
 
     is_accepted = replies[1].int_at("version") == 7
     expect replies[0].status() == if is_accepted { 200 } else { 409 }
-    expect replies[1].json_at("held") == if is_accepted { "[{october(2, 2)}]" } else { "[]" }
+    expect replies[1].json_at("held")
+      == if is_accepted { "[{october(["double"], 2, 2)}]" } else { "[]" }
     expect hotel.price(2) == if is_accepted { "12.00" } else { "300.00" }
   })
 }
@@ -238,13 +239,15 @@ test "a settlement against a version that a restore has lost is refused" with sc
   with_server(() => {
     hotel = small_hotel()
     path = "{hotel.path}/collisions/late"
-    _ = hotel.paint(hotel.ann, "late", 2, october(1, 1), `{"set":120}`)
+    _ = hotel.paint(hotel.ann, "late", 2, october(["double"], 1, 1), `{"set":120}`)
     backup = back_up()
-    _ = hotel.paint(hotel.ann, "third", 4, october(3, 3), `{"set":105}`)
+    _ = hotel.paint(hotel.ann, "third", 4, october(["double"], 3, 3), `{"set":105}`)
     misled = hotel.having_read(hotel.regional.get(path))
     restore(backup)
 
-    expect hotel.paint(hotel.bo, "gala", 4, october(1, 1), `{"set":500}`).int_at("version") == 5
+    expect hotel.paint(hotel.bo, "gala", 4, october(["double"], 1, 1), `{"set":500}`)
+        .int_at("version")
+      == 5
     for decision in [`"accept"`, `"keep"`, `{"set":330}`] {
       reply = misled.settle("late", 5, decision)
       expect hotel.price(1) == "500.00"

@@ -1,8 +1,8 @@
 import tasks
 import server/scenarios { Reply, day, kill, start, wait }
 import ./scenes {
-  TestHotel, back_up, furnished_hotel, june, october, priced_hotel, refusal, restore, small_hotel,
-  with_server,
+  TestHotel, back_up, furnished_hotel, june, object, october, priced_hotel, refusal, restore,
+  small_hotel, with_server,
 }
 
 fn raise(hotel: TestHotel) -> Reply {
@@ -63,7 +63,7 @@ test "when two managers paint at once, just one gets the night that they share" 
     hotel = priced_hotel()
     replies = simulate(only: [], () => tasks.map_index(2, i => {
       author = if i == 0 { hotel.ann } else { hotel.bo }
-      hotel.paint(author, "edit{i}", 6, june(["twin"], 1 + i, 2 + i), scenes.object("'set':20{i}"))
+      hotel.paint(author, "edit{i}", 6, june(["twin"], 1 + i, 2 + i), object("'set':20{i}"))
     }))
 
     winner = if replies[0].int_at("version") == 7 { 0 } else { 1 }
@@ -119,19 +119,21 @@ test "an edit that's refused changes nothing" with scenarios {
 }
 
 fn raise_october_1(hotel: TestHotel) -> Reply {
-  hotel.paint(hotel.ann, "raise", 4, october(1, 1), `{"percent":10}`)
+  hotel.paint(hotel.ann, "raise", 4, october(["double"], 1, 1), `{"percent":10}`)
 }
 
 test "an edit against a version that a restore has lost is refused" with scenarios {
   with_server(() => {
     hotel = small_hotel()
     (backup, early) = (back_up(), hotel.having_read(hotel.october_grid()))
-    _ = hotel.paint(hotel.ann, "third", 3, october(3, 3), `{"set":105}`)
+    _ = hotel.paint(hotel.ann, "third", 3, october(["double"], 3, 3), `{"set":105}`)
     misled = hotel.having_read(hotel.october_grid())
     restore(backup)
     expect refusal(raise_october_1(misled)) == "409 history_changed"
 
-    expect hotel.paint(hotel.bo, "gala", 3, october(1, 1), `{"set":500}`).int_at("version") == 4
+    expect hotel.paint(hotel.bo, "gala", 3, october(["double"], 1, 1), `{"set":500}`)
+        .int_at("version")
+      == 4
     expect refusal(raise_october_1(misled)) == "409 history_changed"
     expect refusal(misled.undo(hotel.ann, "oops", 4, "gala")) == "409 history_changed"
     expect hotel.price(1) == "500.00" and hotel.version() == 4
@@ -145,10 +147,10 @@ test "an edit against a version that a restore has lost is refused" with scenari
     expect hotel.price(1) == "550.00"
 
     // A version that the backup had keeps its mark.
-    late = early.paint(hotel.ann, "late", 3, october(1, 2), `{"set":130}`)
+    late = early.paint(hotel.ann, "late", 3, october(["double"], 1, 2), `{"set":130}`)
     expect late.status() == 201 and late.int_at("version") == 6
-    expect late.json_at("held") == "[{october(1, 1)}]"
-    expect late.json_at("applied") == "[{october(2, 2)}]"
+    expect late.json_at("held") == "[{october(["double"], 1, 1)}]"
+    expect late.json_at("applied") == "[{october(["double"], 2, 2)}]"
   })
 }
 
@@ -157,7 +159,7 @@ test "the grid, the log and the collisions give their version's mark, as the pri
   with_server(() => {
     hotel = small_hotel()
     earlier = hotel.october_grid().text_at("mark")
-    _ = hotel.paint(hotel.ann, "late", 2, october(3, 3), `{"set":105}`)
+    _ = hotel.paint(hotel.ann, "late", 2, october(["double"], 3, 3), `{"set":105}`)
     latest = hotel.october_grid().text_at("mark")
     expect latest != earlier
     for path in ["changes", "changes?version=3", "collisions", "collisions/late", "prices"] {
@@ -174,7 +176,7 @@ test "a mark that's missing, null or empty isn't checked" with scenarios {
   mark: Text? = each(none, some("null"), some(`""`))
   with_server(() => {
     hotel = TestHotel { ..small_hotel(), mark }
-    (ann, cells, change) = (hotel.ann, october(1, 1), `{"set":120}`)
+    (ann, cells, change) = (hotel.ann, october(["double"], 1, 1), `{"set":120}`)
     expect refusal(hotel.paint(ann, "x", 9, cells, change)) == "422 unknown_version"
     expect hotel.paint(ann, "x", 3, cells, change).status() == 201
     expect hotel.paint(ann, "late", 3, cells, change).int_at("version") == 5
@@ -186,7 +188,7 @@ test "a mark that's missing, null or empty isn't checked" with scenarios {
 test "a wrong mark is refused after the id is looked up, and before the rest" with scenarios {
   with_server(() => {
     hotel = TestHotel { ..small_hotel(), mark: `"nonsense"` }
-    (ann, cells, change) = (hotel.ann, october(1, 1), `{"set":120}`)
+    (ann, cells, change) = (hotel.ann, october(["double"], 1, 1), `{"set":120}`)
     expect refusal(hotel.paint(ann, "open", 3, cells, change)) == "409 id_reused"
     expect hotel.settle("open", 3, `"keep"`).status() == 404
     for base in [3, 9] {

@@ -1,8 +1,8 @@
 import tasks
 import server/scenarios { Reply, checkpoint, kill, move_clock, start }
 import ./scenes {
-  TestHotel, back_up, bargain_hotel, furnished_hotel, june, object, october_1, priced_hotel,
-  restore, since, small_hotel, staffed_hotel, with_server,
+  TestHotel, back_up, bargain_hotel, furnished_hotel, june, object, october, priced_hotel, restore,
+  since, small_hotel, staffed_hotel, with_server,
 }
 
 fn fetched(hotel: TestHotel, query: Str) -> Reply { hotel.sales.get("{hotel.path}/prices?{query}") }
@@ -150,12 +150,12 @@ test "a sales system that fetched a version which a restore lost is told to star
   with_server(() => {
     hotel = bargain_hotel()
     (backup, kept) = (back_up(), fetched(hotel, ""))
-    _ = hotel.set_floors(october_1("double"), "90")
+    _ = hotel.set_floors(october(["double"], 1, 1), "90")
     lost = fetched(hotel, since(kept))
 
     restore(backup)
     expect is_history_changed(fetched(hotel, since(lost)))
-    expect hotel.set_floors(october_1("double"), "120").int_at("version") == 6
+    expect hotel.set_floors(october(["double"], 1, 1), "120").int_at("version") == 6
     expect is_history_changed(fetched(hotel, since(lost)))
 
     caught_up = fetched(hotel, since(kept))
@@ -174,7 +174,7 @@ test "a lost version is told from one by the same author in the same millisecond
     for amount in ["90", "120"] {
       restore(backup)
       move_clock(Duration.from_ms(noon - checkpoint().at))
-      _ = hotel.set_floors(october_1("double"), amount)
+      _ = hotel.set_floors(october(["double"], 1, 1), amount)
       pages.push(fetched(hotel, ""))
       times.push(hotel.ann.get(path).text_at("floor.at"))
     }

@@ -1,6 +1,6 @@
 import server/scenarios { kill, start }
 import ./scenes {
-  TestHotel, all_at, bargain_hotel, hire, june, log_in_admin, no_nights, object, october_1,
+  TestHotel, all_at, bargain_hotel, hire, june, log_in_admin, no_nights, object, october,
   priced_hotel, refusal, small_hotel, with_server,
 }
 
@@ -69,7 +69,7 @@ test "a manager who is demoted or dismissed isn't sent a stored reply" with scen
 test "a suite is lifted to its base's floor, which the grid shows only on the base" with scenarios {
   with_server(() => {
     hotel = bargain_hotel()
-    _ = hotel.set_floors(october_1("double"), "90")
+    _ = hotel.set_floors(october(["double"], 1, 1), "90")
     expect hotel.changes_since(5) == all_at(["double", "suite"], "90.00")
 
     path = "{hotel.path}/prices/2027-10-01/suite/saver"
@@ -89,8 +89,8 @@ test "a suite has the higher of its own floor and its current base's, while it i
     with scenarios {
   with_server(() => {
     hotel = bargain_hotel()
-    (rita, rooms, suite) = (hotel.regional, "{hotel.path}/rooms", october_1("suite"))
-    _ = hotel.set_floors(october_1("double"), "90")
+    (rita, rooms, suite) = (hotel.regional, "{hotel.path}/rooms", october(["suite"], 1, 1))
+    _ = hotel.set_floors(october(["double"], 1, 1), "90")
     _ = hotel.set_floors(suite, "90")
     expect hotel.changes_since(6).is_empty()
     why = hotel.ann.get("{hotel.path}/prices/2027-10-01/suite/saver")
@@ -104,10 +104,10 @@ test "a suite has the higher of its own floor and its current base's, while it i
     expect hotel.changes_since(9) == all_at(["suite"], "80.00")
 
     _ = rita.put("{rooms}/twin", `{}`)
-    _ = hotel.paint(hotel.ann, "twin", 11, october_1("twin"), `{"set":20}`)
+    _ = hotel.paint(hotel.ann, "twin", 11, october(["twin"], 1, 1), `{"set":20}`)
     expect rita.put("{rooms}/suite", `{"base":"twin","supplement":45.50}`).int_at("version") == 13
     expect hotel.changes_since(12).is_empty()
-    _ = hotel.set_floors(october_1("twin"), "100")
+    _ = hotel.set_floors(october(["twin"], 1, 1), "100")
     expect hotel.changes_since(13) == all_at(["suite", "twin"], "100.00")
   })
 }

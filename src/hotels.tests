@@ -76,11 +76,11 @@ test "a dismissal or a change of role has to be repeated after a restore" with s
     (cy, id) = hire(admin, hotel.path, "cy", "revenue_manager")
     backup = back_up()
     _ = admin.call(method, "{hotel.path}/staff/{id}", body)
-    expect hotel.paint(cy, "first", 3, october(1, 1), `{"set":12}`).status() == status
+    expect hotel.paint(cy, "first", 3, october(["double"], 1, 1), `{"set":12}`).status() == status
 
     restore(backup)
-    expect hotel.paint(cy, "second", 3, october(1, 1), `{"set":12}`).status() == 201
+    expect hotel.paint(cy, "second", 3, october(["double"], 1, 1), `{"set":12}`).status() == 201
     _ = admin.call(method, "{hotel.path}/staff/{id}", body)
-    expect hotel.paint(cy, "third", 4, october(1, 1), `{"set":12}`).status() == status
+    expect hotel.paint(cy, "third", 4, october(["double"], 1, 1), `{"set":12}`).status() == status
   })
 }

@@ -2,7 +2,9 @@
 // it's painted, restarted, and restored from its last few backups, including those of a history
 // that another restore has lost.
 import server/scenarios { Reply, kill, start }
-import ./scenes { Backup, TestHotel, back_up, october, refusal, restore, small_hotel, with_server }
+import ./scenes {
+  Backup, TestHotel, back_up, object, october, refusal, restore, small_hotel, with_server,
+}
 
 type Day = Int where 1 <= it <= 3
 type Few = Int where 0 <= it <= 2
@@ -20,7 +22,7 @@ type Write = raise | undo | accept | keep | reprice
 
 fn Write.send(self, hotel: TestHotel, base: Int) -> Reply {
   match self {
-    :raise => hotel.paint(hotel.ann, "raise", base, october(1, 3), `{"percent":10}`)
+    :raise => hotel.paint(hotel.ann, "raise", base, october(["double"], 1, 3), `{"percent":10}`)
     :undo => hotel.undo(hotel.ann, "oops", base, "open")
     :accept => hotel.settle("late", base, `"accept"`)
     :keep => hotel.settle("late", base, `"keep"`)
@@ -34,8 +36,10 @@ data World { hotel: TestHotel, history: List<Int>, backups: List<(Backup, List<I
 fn World.take_step(edit self, step: Step) {
   match step {
     :paint(day, level) => {
-      (base, change) = (@hotel.version(), scenes.object("'set':{500 + level}"))
-      expect @hotel.paint(@hotel.bo, "edit{base}", base, october(day, day), change).status() == 201
+      (base, change) = (@hotel.version(), object("'set':{500 + level}"))
+      expect @hotel.paint(@hotel.bo, "edit{base}", base, october(["double"], day, day), change)
+          .status()
+        == 201
       @history.push(@backups.size)
       @backups.push((back_up(), @history))
     }
@@ -56,7 +60,7 @@ fn prices(hotel: TestHotel) -> List<Text?> { [1, 2, 3].map(day => hotel.price(da
 fn play(earlier: [Step], view: View, later: [Step], write: Write) {
   with_server(() => {
     hotel = small_hotel()
-    _ = hotel.paint(hotel.ann, "late", 2, october(1, 2), `{"set":120}`)
+    _ = hotel.paint(hotel.ann, "late", 2, october(["double"], 1, 2), `{"set":120}`)
     var world = World { hotel, history: [0], backups: [(back_up(), [0])] }
     for step in earlier { world.take_step(step) }
 

@@ -3,7 +3,9 @@ import json { Json }
 import time { Date }
 import server/scenarios { Reply, kill, start }
 import ./model { Fates, Model, Place, Sold, Step, Verdict, last_day }
-import ./scenes { TestHotel, furnished_hotel, june, object, refusal, with_server }
+import ./scenes {
+  Definition, TestHotel, furnished_hotel, in_june, june, object, refusal, with_server,
+}
 
 type Day = Int where 1 <= it <= last_day
 type Few = Int where 0 <= it <= 3
@@ -232,19 +234,18 @@ fn Pair.act(edit self, action: Action) {
       @model.next_version([])
     }
     :toggle_saver => {
-      (method, plan) = if @model.has_saver { ("DELETE", "") } else { ("PUT", scenes.saver) }
-      _ = @hotel.regional.call(method, "{@hotel.path}/plans/saver", plan)
+      path = "{@hotel.path}/plans/saver"
+      reply = if @model.has_saver { @hotel.regional.delete(path) } else { @hotel.define(:saver) }
+      expect reply.status() == 200
       @model.has_saver = not @model.has_saver
       @model.caps["saver"] = none
       @model.next_version([])
     }
     :cap(is_saver, level) => {
-      code = if is_saver { "saver" } else { "flex" }
-      others = if is_saver { "'discount_percent':12.5,'round_to':5,'rounding':'down'," } else { "" }
-      plan = object("{others}'cap':{level.amount}")
-      expect @hotel.regional.put("{@hotel.path}/plans/{code}", plan).status() == 200
+      plan: Definition = if is_saver { :saver } else { :flex }
+      expect @hotel.define(plan, cap: level.amount).status() == 200
       if is_saver { @model.has_saver = true }
-      @model.caps[code] = if level is :removed { none } else { level.cents }
+      @model.caps[plan.name] = if level is :removed { none } else { level.cents }
       @model.next_version([])
     }
     :look_back(behind, day) => if @past.get(@model.version() - behind) is some(then) {
@@ -266,7 +267,7 @@ fn Pair.act(edit self, action: Action) {
 // Asks about each of a day's prices, as of the model's version.
 fn compare_explanations(hotel: TestHotel, then: Model, day: Int) {
   for (room, _, plan) in model.rates_on(day) {
-    path = "{hotel.path}/prices/{scenes.in_june(day)}/{room}/{plan}"
+    path = "{hotel.path}/prices/{in_june(day)}/{room}/{plan}"
     reply = hotel.ann.get("{path}?version={then.version()}")
     parts = then.parts((room, day, plan)) else {
       expect reply.status() == 404

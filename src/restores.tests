@@ -2,7 +2,9 @@
 // its last few backups, including those of a history that another restore has lost.
 import json { Json }
 import server/scenarios { kill, start }
-import ./scenes { Backup, TestHotel, back_up, object, restore, since, staffed_hotel, with_server }
+import ./scenes {
+  Backup, TestHotel, back_up, cells_between, hotel_with, restore, since, with_server,
+}
 
 // The changes to these two come on different pages.
 const first_night = "2027-01-01"
@@ -47,10 +49,10 @@ fn World.take_step(edit self, step: Step) {
     :set_floor(is_first, level) => {
       night = if is_first { first_night } else { last_night }
       prices[night] = 100 + level
-      cells = object("'rooms':['twin'],'from':'{night}','through':'{night}'")
+      cells = cells_between(["twin"], night, night)
       expect @hotel.set_floors(cells, "{100 + level}").status() == 200
     }
-    :put_plan => expect @hotel.regional.put("{@hotel.path}/plans/flex", `{}`).status() == 200
+    :put_plan => expect @hotel.define(:flex).status() == 200
     :restore(age) => {
       (backup, history) = @backups[max(@backups.size - 1 - age, 0)]
       restore(backup)
@@ -99,9 +101,8 @@ fn World.fetch_page(edit self) {
 
 fn play(steps: [(Step, Few)]) {
   with_server(() => {
-    hotel = staffed_hotel()
-    for path in ["rooms/twin", "plans/flex"] { _ = hotel.regional.put("{hotel.path}/{path}", `{}`) }
-    years = object("'rooms':['twin'],'from':'{first_night}','through':'{last_night}'")
+    hotel = hotel_with([:twin, :flex])
+    years = cells_between(["twin"], first_night, last_night)
     expect hotel.paint(hotel.ann, "years", 2, years, `{"set":100}`).status() == 201
 
     opening = Snapshot { id: 0, prices: Map.of_pairs([(first_night, 100), (last_night, 100)]) }

@@ -69,35 +69,53 @@ pub fn staffed_hotel(name: Str = "seaview") -> TestHotel {
   TestHotel { path, regional, ann, bo, sales }
 }
 
-pub const saver = `{"discount_percent":12.5,"round_to":5,"rounding":"down"}`
+// The rooms and plans that the tests' hotels choose from.
+pub table Definition | path: Str      | members: Str {
+  double             | "rooms/double" | ""
+  twin               | "rooms/twin"   | ""
+  suite              | "rooms/suite"  | "'base':'double','supplement':45.50"
+  flex               | "plans/flex"   | ""
+  saver              | "plans/saver"  | "'discount_percent':12.5,'round_to':5,'rounding':'down'"
+  corp               | "plans/corp"   | "'discount_percent':10,'round_to':1"
+}
 
-// A hotel at version 5, with three rooms, two plans and no prices.
-pub fn furnished_hotel(name: Str = "seaview") -> TestHotel {
+// Puts a room or a plan. A plan may be given a `cap`, which is JSON.
+pub fn TestHotel.define(self, definition: Definition, cap: Str? = none) -> Reply {
+  members = [copy definition.members, cap.map(given => "'cap':{given}") else ""]
+  body = object(members.filter(member => not member.is_empty()).join(","))
+  @regional.put("{@path}/{definition.path}", body)
+}
+
+// A hotel with no prices. Each of its rooms and plans has taken one version.
+pub fn hotel_with(definitions: [Definition], name: Str = "seaview") -> TestHotel {
   hotel = staffed_hotel(name)
-  definitions = [
-    ("rooms/double", `{}`),
-    ("rooms/twin", `{}`),
-    ("rooms/suite", `{"base":"double","supplement":45.50}`),
-    ("plans/flex", `{}`),
-    ("plans/saver", saver),
-  ]
-
-  for (path, body) in definitions {
-    expect hotel.regional.put("{hotel.path}/{path}", body).status() == 200
-  }
-
+  for definition in definitions { expect hotel.define(definition).status() == 200 }
   hotel
 }
 
-// The "cells" of a request, for some days of June 2027, whose first Saturday is the 5th.
-pub fn june(rooms: [Str], first: Int, last: Int, weekdays: [Str] = []) -> Text {
+// A hotel at version 5, with three rooms, two plans and no prices.
+pub fn furnished_hotel(name: Str = "seaview") -> TestHotel {
+  hotel_with([:double, :twin, :suite, :flex, :saver], name)
+}
+
+// The "cells" of a request. With no `weekdays`, they're on every night.
+pub fn cells_between(rooms: [Str], first: Str, last: Str, weekdays: [Str] = []) -> Text {
   days = if weekdays.is_empty() { "" } else { ",'weekdays':['{weekdays.join("','")}']" }
-  object(
-    "'rooms':['{rooms.join("','")}'],'from':'{in_june(first)}','through':'{in_june(last)}'{days}"
-  )
+  object("'rooms':['{rooms.join("','")}'],'from':'{first}','through':'{last}'{days}")
+}
+
+// The same for some days of June 2027, whose first Saturday is the 5th.
+pub fn june(rooms: [Str], first: Int, last: Int, weekdays: [Str] = []) -> Text {
+  cells_between(rooms, in_june(first), in_june(last), weekdays)
+}
+
+// The same for some days of October 2027, whose first Saturday is the 2nd.
+pub fn october(rooms: [Str], first: Int, last: Int, weekdays: [Str] = []) -> Text {
+  cells_between(rooms, in_october(first), in_october(last), weekdays)
 }
 
 pub fn in_june(day: Int) -> Text { "2027-06-{day.zero_pad(2)}" }
+pub fn in_october(day: Int) -> Text { "2027-10-{day.zero_pad(2)}" }
 
 pub fn TestHotel.paint(
   self,
@@ -120,31 +138,9 @@ pub fn priced_hotel(name: Str = "seaview") -> TestHotel {
 
 // A hotel at version 5, where the double is 12.00 on October 1, and nothing else is painted.
 pub fn bargain_hotel() -> TestHotel {
-  hotel = staffed_hotel()
-  definitions = [
-    ("rooms/double", `{}`),
-    ("rooms/suite", `{"base":"double","supplement":45.50}`),
-    ("plans/flex", `{}`),
-    ("plans/saver", saver),
-  ]
-
-  for (path, body) in definitions {
-    expect hotel.regional.put("{hotel.path}/{path}", body).status() == 200
-  }
-
-  expect hotel.paint(hotel.ann, "typo", 4, october_1("double"), `{"set":12}`).status() == 201
+  hotel = hotel_with([:double, :suite, :flex, :saver])
+  expect hotel.paint(hotel.ann, "typo", 4, october(["double"], 1, 1), `{"set":12}`).status() == 201
   hotel
-}
-
-pub fn october_1(room: Str) -> Text {
-  object("'rooms':['{room}'],'from':'2027-10-01','through':'2027-10-01'")
-}
-
-pub fn in_october(day: Int) -> Text { "2027-10-{day.zero_pad(2)}" }
-
-// The "cells" of a request, for the double on some days of October.
-pub fn october(first: Int, last: Int) -> Text {
-  object("'rooms':['double'],'from':'{in_october(first)}','through':'{in_october(last)}'")
 }
 
 // This runs from a Monday through a Thursday.
@@ -153,9 +149,10 @@ pub const no_nights =
 
 // A hotel at version 3, with one room and one plan, which sell at 100.00 from October 1 through 3.
 pub fn small_hotel(name: Str = "seaview") -> TestHotel {
-  hotel = staffed_hotel(name)
-  for path in ["rooms/double", "plans/flex"] { _ = hotel.regional.put("{hotel.path}/{path}", `{}`) }
-  expect hotel.paint(hotel.ann, "open", 2, october(1, 3), `{"set":100}`).int_at("version") == 3
+  hotel = hotel_with([:double, :flex], name)
+  expect hotel.paint(hotel.ann, "open", 2, october(["double"], 1, 3), `{"set":100}`)
+      .int_at("version")
+    == 3
   hotel
 }
 
@@ -175,21 +172,12 @@ pub fn refusal(reply: Reply) -> Text { "{reply.status()} {reply.text_at("error")
 // A hotel at version 7, where Ann's "slip" has set the double to 12.00 from October 1 through 5.
 // Before that, it was 120.00, 150.55, 120.00, 120.00 and empty.
 pub fn slipped_hotel() -> TestHotel {
-  hotel = staffed_hotel()
-  definitions = [
-    ("rooms/double", `{}`),
-    ("rooms/twin", `{}`),
-    ("rooms/suite", `{"base":"double","supplement":45.50}`),
-    ("plans/flex", `{}`),
-  ]
-
-  for (path, body) in definitions {
-    expect hotel.regional.put("{hotel.path}/{path}", body).status() == 200
-  }
-
-  _ = hotel.paint(hotel.bo, "open", 4, october(1, 4), `{"set":120}`)
-  _ = hotel.paint(hotel.bo, "fair", 5, october(2, 2), `{"set":150.55}`)
-  expect hotel.paint(hotel.ann, "slip", 6, october(1, 5), `{"set":12}`).int_at("version") == 7
+  hotel = hotel_with([:double, :twin, :suite, :flex])
+  _ = hotel.paint(hotel.bo, "open", 4, october(["double"], 1, 4), `{"set":120}`)
+  _ = hotel.paint(hotel.bo, "fair", 5, october(["double"], 2, 2), `{"set":150.55}`)
+  expect hotel.paint(hotel.ann, "slip", 6, october(["double"], 1, 5), `{"set":12}`)
+      .int_at("version")
+    == 7
   hotel
 }
 

@@ -1,7 +1,7 @@
 // Undoing an edit, through the routes. Each write is of the double, in October 2027.
 import tasks
 import server/scenarios { Reply, kill, start }
-import ./scenes { TestHotel, in_october, october, slipped_hotel, with_server }
+import ./scenes { TestHotel, in_october, object, october, slipped_hotel, with_server }
 
 // A room's changed prices, each after its day.
 fn changed(hotel: TestHotel, since: Int, room: Str) -> List<Text> {
@@ -46,7 +46,7 @@ test "an undo gives each cell what it had, and takes a new night off sale" with 
     first = hotel.undo(hotel.bo, "u1", 7, "slip")
     expect first.status() == 201
     expect first.body
-      == scenes.object("'version':8,'applied':[{october(1, 5)}],'held':[],'unpriced':[]")
+      == object("'version':8,'applied':[{october(["double"], 1, 5)}],'held':[],'unpriced':[]")
     expect hotel.changes_since(7).size == 10 and hotel.changes_since(6).is_empty()
     expect changed(hotel, 7, "double")
       == ["1: 120.00", "2: 150.55", "3: 120.00", "4: 120.00", "5: null"]
@@ -70,12 +70,13 @@ test "edits are undone in turn, and so is an undo" with scenarios {
   with_server(() => {
     hotel = slipped_hotel()
     _ = hotel.undo(hotel.bo, "u1", 7, "slip")
-    expect hotel.undo(hotel.bo, "u2", 8, "fair").json_at("applied") == "[{october(2, 2)}]"
+    expect hotel.undo(hotel.bo, "u2", 8, "fair").json_at("applied")
+      == "[{october(["double"], 2, 2)}]"
     expect amounts(hotel, [2]) == ["120.00"]
 
     redo = hotel.undo(hotel.regional, "u3", 9, "u1")
-    expect redo.json_at("applied") == "[{october(1, 1)},{october(3, 5)}]"
-    expect redo.json_at("held") == "[{october(2, 2)}]"
+    expect redo.json_at("applied") == "[{october(["double"], 1, 1)},{october(["double"], 3, 5)}]"
+    expect redo.json_at("held") == "[{october(["double"], 2, 2)}]"
     expect amounts(hotel, [1, 2, 3, 4, 5]) == ["12.00", "120.00", "12.00", "12.00", "12.00"]
     shown = hotel.ann.get("{hotel.path}/collisions/u3")
     expect shown.json_at("cells.0.current.amount") == "120.00"
@@ -87,11 +88,12 @@ test "edits are undone in turn, and so is an undo" with scenarios {
 test "a cell that has another amount is held, and accepting may empty it" with scenarios {
   with_server(() => {
     hotel = slipped_hotel()
-    _ = hotel.paint(hotel.ann, "raise", 7, october(4, 5), `{"percent":10}`)
-    expect hotel.undo(hotel.bo, "u1", 8, "slip").json_at("applied") == "[{october(1, 3)}]"
+    _ = hotel.paint(hotel.ann, "raise", 7, october(["double"], 4, 5), `{"percent":10}`)
+    expect hotel.undo(hotel.bo, "u1", 8, "slip").json_at("applied")
+      == "[{october(["double"], 1, 3)}]"
     listed = hotel.ann.get("{hotel.path}/collisions")
-    expect listed.json_at("collisions.0.held") == "[{october(4, 5)}]"
-    expect listed.json_at("collisions.0.instruction.cells") == october(1, 5)
+    expect listed.json_at("collisions.0.held") == "[{october(["double"], 4, 5)}]"
+    expect listed.json_at("collisions.0.instruction.cells") == october(["double"], 1, 5)
     shown = hotel.ann.get("{hotel.path}/collisions/u1")
     expect [0, 1].map(i => shown.json_at("cells.{i}.current.amount")) == ["13.20", "13.20"]
     expect [0, 1].map(i => shown.json_at("cells.{i}.proposed")) == ["120.00", "null"]
@@ -106,10 +108,11 @@ test "a cell that has another amount is held, and accepting may empty it" with s
 test "an undo of a part is held where a write wasn't seen, even of the same amount" with scenarios {
   with_server(() => {
     hotel = slipped_hotel()
-    _ = hotel.paint(hotel.ann, "again", 7, october(1, 1), `{"set":12}`)
-    receipt = hotel.paint(hotel.bo, "u1", 7, october(1, 2), `{"undo":"slip"}`)
-    expect receipt.int_at("version") == 9 and receipt.json_at("held") == "[{october(1, 1)}]"
-    expect receipt.json_at("applied") == "[{october(2, 2)}]"
+    _ = hotel.paint(hotel.ann, "again", 7, october(["double"], 1, 1), `{"set":12}`)
+    receipt = hotel.paint(hotel.bo, "u1", 7, october(["double"], 1, 2), `{"undo":"slip"}`)
+    expect receipt.int_at("version") == 9
+      and receipt.json_at("held") == "[{october(["double"], 1, 1)}]"
+    expect receipt.json_at("applied") == "[{october(["double"], 2, 2)}]"
     expect amounts(hotel, [1, 2, 3, 4, 5]) == ["12.00", "150.55", "12.00", "12.00", "12.00"]
   })
 }
@@ -122,13 +125,13 @@ test "an undo that's refused changes nothing, and leaves its id free" with scena
       (hotel.undo(bo, "u1", 7, "nope"), 422, "unknown_edit"),
       (hotel.undo(bo, "u1", 7, "u1"), 422, "unknown_edit"),
       (hotel.undo(bo, "u1", 6, "slip"), 422, "unknown_edit"),
-      (hotel.paint(bo, "u1", 6, october(1, 5), undo), 422, "unknown_edit"),
+      (hotel.paint(bo, "u1", 6, october(["double"], 1, 5), undo), 422, "unknown_edit"),
       (hotel.undo(bo, "u1", 8, "nope"), 422, "unknown_version"),
       (hotel.undo(bo, "slip", 8, "nope"), 409, "id_reused"),
-      (hotel.paint(bo, "u1", 7, october(6, 9), undo), 409, "nothing_to_undo"),
-      (hotel.paint(bo, "u1", 7, scenes.october_1("twin"), undo), 409, "nothing_to_undo"),
-      (hotel.paint(bo, "u1", 7, scenes.october_1("suite"), undo), 422, "derived_room"),
-      (hotel.paint(bo, "u1", 7, scenes.october_1("loft"), undo), 422, "unknown_room"),
+      (hotel.paint(bo, "u1", 7, october(["double"], 6, 9), undo), 409, "nothing_to_undo"),
+      (hotel.paint(bo, "u1", 7, october(["twin"], 1, 1), undo), 409, "nothing_to_undo"),
+      (hotel.paint(bo, "u1", 7, october(["suite"], 1, 1), undo), 422, "derived_room"),
+      (hotel.paint(bo, "u1", 7, october(["loft"], 1, 1), undo), 422, "unknown_room"),
       (
         bo.put("{hotel.path}/edits/u1", `{"base_version":7,"change":{"set":9}}`),
         400,
@@ -147,20 +150,20 @@ test "an undo that's refused changes nothing, and leaves its id free" with scena
 test "an undo covers the held cells that were accepted, and no others" with scenarios {
   with_server(() => {
     hotel = slipped_hotel()
-    _ = hotel.paint(hotel.bo, "wide", 6, october(2, 6), `{"set":200}`)
-    _ = hotel.settle("wide", 8, `"accept"`, october(2, 2))
-    _ = hotel.settle("wide", 9, `{"set":180}`, october(3, 3))
-    _ = hotel.settle("wide", 10, `"keep"`, october(4, 4))
-    refused = hotel.paint(hotel.bo, "u1", 11, october(3, 5), `{"undo":"wide"}`)
+    _ = hotel.paint(hotel.bo, "wide", 6, october(["double"], 2, 6), `{"set":200}`)
+    _ = hotel.settle("wide", 8, `"accept"`, october(["double"], 2, 2))
+    _ = hotel.settle("wide", 9, `{"set":180}`, october(["double"], 3, 3))
+    _ = hotel.settle("wide", 10, `"keep"`, october(["double"], 4, 4))
+    refused = hotel.paint(hotel.bo, "u1", 11, october(["double"], 3, 5), `{"undo":"wide"}`)
     expect refused.status() == 409 and refused.text_at("error") == "nothing_to_undo"
 
     receipt = hotel.undo(hotel.bo, "u1", 11, "wide")
     expect receipt.int_at("version") == 12 and receipt.json_at("held") == "[]"
-    expect receipt.json_at("applied") == "[{october(2, 2)},{october(6, 6)}]"
+    expect receipt.json_at("applied") == "[{october(["double"], 2, 2)},{october(["double"], 6, 6)}]"
     expect amounts(hotel, [2, 3, 4, 5, 6]) == ["12.00", "180.00", "12.00", "12.00", "empty"]
     listed = hotel.ann.get("{hotel.path}/collisions")
     expect listed.int_at("collisions.size") == 1 and listed.text_at("collisions.0.id") == "wide"
-    expect listed.json_at("collisions.0.held") == "[{october(5, 5)}]"
+    expect listed.json_at("collisions.0.held") == "[{october(["double"], 5, 5)}]"
   })
 }
 
@@ -168,11 +171,11 @@ test "an accepted cell gets back what the settlement replaced, unless that wasn'
     with scenarios {
   with_server(() => {
     hotel = slipped_hotel()
-    _ = hotel.paint(hotel.bo, "wide", 6, october(2, 3), `{"set":200}`)
-    _ = hotel.paint(hotel.ann, "meanwhile", 8, october(2, 3), `{"set":77}`)
-    _ = hotel.settle("wide", 9, `"accept"`, october(2, 2))
-    _ = hotel.settle("wide", 10, `"accept"`, october(3, 3))
-    expect hotel.undo(hotel.bo, "u1", 10, "wide").json_at("held") == "[{october(3, 3)}]"
+    _ = hotel.paint(hotel.bo, "wide", 6, october(["double"], 2, 3), `{"set":200}`)
+    _ = hotel.paint(hotel.ann, "meanwhile", 8, october(["double"], 2, 3), `{"set":77}`)
+    _ = hotel.settle("wide", 9, `"accept"`, october(["double"], 2, 2))
+    _ = hotel.settle("wide", 10, `"accept"`, october(["double"], 3, 3))
+    expect hotel.undo(hotel.bo, "u1", 10, "wide").json_at("held") == "[{october(["double"], 3, 3)}]"
     expect amounts(hotel, [2, 3]) == ["77.00", "200.00"]
     expect hotel.ann.get("{hotel.path}/collisions/u1").json_at("cells.0.proposed") == "77.00"
   })
@@ -180,7 +183,7 @@ test "an accepted cell gets back what the settlement replaced, unless that wasn'
 
 test "an emptying collides, even with an edit that saw the cell empty" with scenarios {
   with_server(() => {
-    (hotel, fifth) = (slipped_hotel(), october(5, 5))
+    (hotel, fifth) = (slipped_hotel(), october(["double"], 5, 5))
     _ = hotel.undo(hotel.bo, "u1", 7, "slip")
     expect hotel.paint(hotel.ann, "late", 6, fifth, `{"set":99}`).json_at("held") == "[{fifth}]"
     shown = hotel.ann.get("{hotel.path}/collisions/late")
@@ -200,8 +203,9 @@ test "an emptying collides, even with an edit that saw the cell empty" with scen
 test "floors aren't undone, and today's lift the restored amounts" with scenarios {
   with_server(() => {
     hotel = slipped_hotel()
-    _ = hotel.set_floors(october(1, 5), "130")
-    expect hotel.undo(hotel.bo, "u1", 7, "slip").json_at("applied") == "[{october(1, 5)}]"
+    _ = hotel.set_floors(october(["double"], 1, 5), "130")
+    expect hotel.undo(hotel.bo, "u1", 7, "slip").json_at("applied")
+      == "[{october(["double"], 1, 5)}]"
     expect hotel.changes_since(8).size == 7
     expect changed(hotel, 8, "double") == ["2: 150.55", "5: null"]
     expect changed(hotel, 8, "suite")
@@ -218,8 +222,8 @@ test "when two managers undo a slip at once, one applies and the other is held" 
     }))
 
     winner = if replies[0].int_at("version") == 8 { 0 } else { 1 }
-    expect replies[winner].json_at("applied") == "[{october(1, 5)}]"
-    expect replies[1 - winner].json_at("held") == "[{october(1, 5)}]"
+    expect replies[winner].json_at("applied") == "[{october(["double"], 1, 5)}]"
+    expect replies[1 - winner].json_at("held") == "[{october(["double"], 1, 5)}]"
     expect hotel.changes_since(6).is_empty()
   })
 }

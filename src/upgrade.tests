@@ -1,9 +1,7 @@
 // Opens journals that earlier releases wrote.
 import server/scenarios { Reply, as_user }
 import ./main
-import ./scenes {
-  TestHotel, all_at, log_in_as, no_nights, october, october_1, refusal, restore, since,
-}
+import ./scenes { TestHotel, all_at, log_in_as, no_nights, october, refusal, restore, since }
 
 // These two are from before there were marks or inherited floors, and have the hotel of
 // `scenes.bargain_hotel`. From there, one has a floor of 90 on the double as version 6, and the
@@ -65,7 +63,7 @@ test "an old version's mark lasts until a restore loses that version" with scena
 test "a fetch goes on across the upgrade, but not to a version that came after it" with scenarios {
   with_upgraded_server(() => {
     hotel = open_hotel(floor_90)
-    expect hotel.set_floors(october_1("double"), "120").int_at("version") == 7
+    expect hotel.set_floors(october(["double"], 1, 1), "120").int_at("version") == 7
     expect fetched(hotel, "cursor=0_6_2027-10-01_9999-12-31").json_at("prices.0.price") == "90.00"
     expect fetched(hotel, "cursor=0_7_2027-10-01_9999-12-31").text_at("error") == "history_changed"
   })
@@ -90,7 +88,7 @@ test "an old plan has no cap until it's put with one" with scenarios {
   with_upgraded_server(() => {
     hotel = open_hotel(floor_90)
     expect not hotel.ann.get("{path}/rates").json_at("plans").contains("cap")
-    _ = hotel.set_floors(october_1("double"), "null")
+    _ = hotel.set_floors(october(["double"], 1, 1), "null")
     _ = hotel.regional.put("{path}/plans/flex", `{"cap":40}`)
     expect hotel.changes_since(7) == ["suite flex 40.00"]
     why = hotel.ann.get("{path}/prices/2027-10-01/suite/flex?version=6")
@@ -107,9 +105,10 @@ test "an old edit is in the log, and is undone along with its accepted cells" wi
     expect log.text_at("changes.1.author_name") == "admin"
 
     expect hotel.undo(hotel.ann, "u1", 9, "wide").json_at("applied")
-      == "[{october(2, 2)},{october(6, 6)}]"
+      == "[{october(["double"], 2, 2)},{october(["double"], 6, 6)}]"
     expect hotel.changes_since(7).is_empty()
-    expect hotel.undo(hotel.ann, "u2", 10, "slip").json_at("applied") == "[{october(1, 5)}]"
+    expect hotel.undo(hotel.ann, "u2", 10, "slip").json_at("applied")
+      == "[{october(["double"], 1, 5)}]"
     expect hotel.changes_since(6).is_empty()
   })
 }
@@ -132,7 +131,7 @@ test "an old edit and floor of no nights stay in the log, and the edit can be re
     expect retry.status() == 200
     expect retry.body == `{"version":4,"applied":[],"held":[],"unpriced":[]}`
     expect refusal(hotel.undo(hotel.ann, "oops", 5, "weekend")) == "409 nothing_to_undo"
-    expect hotel.set_floors(october(1, 1), "90").int_at("version") == 6
+    expect hotel.set_floors(october(["double"], 1, 1), "90").int_at("version") == 6
 
     log = hotel.ann.get("{hotel.path}/changes")
     expect log.json_at("changes.1.cells") == no_nights
