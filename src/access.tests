@@ -13,7 +13,7 @@ fn set_up_hotel(name: Str) -> Customer {
   marked = hotel.having_read(hotel.ann.get("{hotel.path}/collisions"))
   _ = marked.paint(hotel.ann, "{name}-edit", 8, june(["twin"], 1, 9, ["sat"]), `{"add":5}`)
   _ = hotel.regional.put("{hotel.path}/plans/{name}-plan", `{}`)
-  for query in [since(hotel.sales.get("{hotel.path}/prices")), "cursor={hotel.cursor(6, 10)}"] {
+  for query in [since(hotel.fetch()), "cursor={hotel.cursor(6, 10)}"] {
     expect hotel.regional.get("{hotel.path}/prices?{query}").status() == 200
   }
 

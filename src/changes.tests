@@ -30,7 +30,7 @@ test "the log lists each version, newest first" with scenarios {
     expect log.json_at("changes.1.instruction")
       == object("'base_version':8,'cells':{october(["double"], 1, 5)},'change':\{'undo':'slip'}")
 
-    why = hotel.ann.get("{hotel.path}/prices/2027-10-01/double/flex")
+    why = hotel.explain("2027-10-01", "double", "flex")
     expect log.text_at("changes.1.at") == why.text_at("history.0.at")
 
     _ = hotel.set_floors(october(["double"], 1, 2), "130")

@@ -1,8 +1,8 @@
 import tasks
 import server/scenarios { Reply, kill, start }
 import ./scenes {
-  TestHotel, back_up, disputed_hotel, june, october, priced_hotel, refusal, restore, small_hotel,
-  with_server,
+  TestHotel, back_up, disputed_hotel, in_june, june, october, priced_hotel, refusal, restore,
+  small_hotel, with_server,
 }
 
 test "a collision is listed as a range, and shown night by night" with scenarios {
@@ -48,9 +48,9 @@ test "a regional manager settles a collision in parts" with scenarios {
     expect hotel.settle("raise", 8, `"accept"`, june(["double"], 1, 13)).status() == 200
     expect hotel.settle("raise", 8, `"keep"`).json_at("held") == "[]"
 
-    expect [13, 14, 16].map(night => hotel.amount("double", night))
+    expect [13, 14, 16].map(night => hotel.amount(in_june(night), "double"))
       == ["110.00", "330.00", "300.00"]
-    expect hotel.amount("twin", 14) == "110.00"
+    expect hotel.amount("2027-06-14", "twin") == "110.00"
     expect hotel.regional.get("{hotel.path}/collisions").int_at("collisions.size") == 0
   })
 }
@@ -60,10 +60,10 @@ test "a settlement doesn't overwrite a price that the regional manager hasn't se
     hotel = disputed_hotel()
     _ = hotel.paint(hotel.ann, "finale", 8, june(["double"], 18, 18), `{"set":400}`)
     expect hotel.settle("raise", 8, `"accept"`).text_at("error") == "stale"
-    expect hotel.amount("double", 12) == "300.00"
+    expect hotel.amount("2027-06-12", "double") == "300.00"
     expect hotel.settle("raise", 10, `"accept"`).text_at("error") == "unknown_version"
     expect hotel.settle("raise", 9, `"accept"`).status() == 200
-    expect hotel.amount("double", 18) == "110.00"
+    expect hotel.amount("2027-06-18", "double") == "110.00"
   })
 }
 
@@ -84,7 +84,8 @@ test "of two settlements at once, just one takes effect" with scenarios {
       () => tasks.map_index(2, i => hotel.settle("raise", 8, decisions[i]).status()),
     )
     expect statuses.has(200) and statuses.has(404)
-    expect hotel.amount("double", 12) == if statuses[0] == 200 { "300.00" } else { "110.00" }
+    expect hotel.amount("2027-06-12", "double")
+      == if statuses[0] == 200 { "300.00" } else { "110.00" }
   })
 }
 
@@ -122,7 +123,7 @@ test "a settlement that's retried with its key gets the first reply, even after 
     start([])
     retry = keyed.settle("raise", 8, `"accept"`)
     expect first.status() == 200 and retry.status() == 200 and retry.body == first.body
-    expect hotel.amount("double", 12) == "400.00" and hotel.version() == 10
+    expect hotel.amount("2027-06-12", "double") == "400.00" and hotel.version() == 10
     expect keyed.settle("raise", 8, `"keep"`).text_at("error") == "key_reused"
     expect hotel.settle("raise", 8, `"accept"`).status() == 404
   })
@@ -135,7 +136,7 @@ test "whatever fails, a settlement that's sent several times with its key applie
     hotel = disputed_hotel().with_key("settle-raise")
     _ = simulate(() => tasks.map_index(2, _ => hotel.settle("raise", 8, `"accept"`)))
     expect hotel.settle("raise", 8, `"accept"`).int_at("version") == 9
-    expect hotel.amount("double", 18) == "110.00" and hotel.version() == 9
+    expect hotel.amount("2027-06-18", "double") == "110.00" and hotel.version() == 9
   })
 }
 
@@ -151,7 +152,7 @@ test "a settlement and an edit at once don't overwrite each other" with scenario
     is_settled = replies[1].int_at("version") == 10
     expect replies[0].status() == if is_settled { 200 } else { 409 }
     expect replies[1].json_at(if is_settled { "held" } else { "applied" }) == "[{night}]"
-    expect hotel.amount("double", 18) == if is_settled { "110.00" } else { "400.00" }
+    expect hotel.amount("2027-06-18", "double") == if is_settled { "110.00" } else { "400.00" }
   })
 }
 
@@ -175,7 +176,7 @@ test "a regional manager who looked before a slip was undone can't accept it" wi
     }
 
     reply = hotel.settle("slip", 5, `"accept"`)
-    expect hotel.price(2) == "300.00"
+    expect hotel.price("2027-10-02", "double", "flex") == "300.00"
     expect refusal(reply) == "409 stale" and hotel.version() == 6
 
     listed = hotel.regional.get("{hotel.path}/collisions")
@@ -193,7 +194,7 @@ test "an undone slip may be kept out or repriced, or accepted once its undo is s
     hotel = hotel_with_held_slip()
     _ = hotel.undo(hotel.ann, "oops", 5, "slip")
     expect hotel.settle("slip", base, decision).int_at("version") == 7
-    expect hotel.price(2) == price
+    expect hotel.price("2027-10-02", "double", "flex") == price
   })
 }
 
@@ -231,7 +232,8 @@ test "of an accept and an undo at once, the accept works only if it came first" 
     expect replies[0].status() == if is_accepted { 200 } else { 409 }
     expect replies[1].json_at("held")
       == if is_accepted { "[{october(["double"], 2, 2)}]" } else { "[]" }
-    expect hotel.price(2) == if is_accepted { "12.00" } else { "300.00" }
+    expect hotel.price("2027-10-02", "double", "flex")
+      == if is_accepted { "12.00" } else { "300.00" }
   })
 }
 
@@ -250,13 +252,13 @@ test "a settlement against a version that a restore has lost is refused" with sc
       == 5
     for decision in [`"accept"`, `"keep"`, `{"set":330}`] {
       reply = misled.settle("late", 5, decision)
-      expect hotel.price(1) == "500.00"
+      expect hotel.price("2027-10-01", "double", "flex") == "500.00"
       expect refusal(reply) == "409 history_changed"
     }
 
     shown = hotel.regional.get(path)
     expect shown.text_at("cells.0.night") == "2027-10-01"
     expect hotel.having_read(shown).settle("late", 5, `"accept"`).int_at("version") == 6
-    expect hotel.price(1) == "120.00"
+    expect hotel.price("2027-10-01", "double", "flex") == "120.00"
   })
 }

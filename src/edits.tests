@@ -1,8 +1,8 @@
 import tasks
 import server/scenarios { Reply, day, kill, start, wait }
 import ./scenes {
-  TestHotel, back_up, furnished_hotel, june, object, october, priced_hotel, refusal, restore,
-  small_hotel, with_server,
+  TestHotel, back_up, furnished_hotel, in_june, june, object, october, priced_hotel, refusal,
+  restore, small_hotel, with_server,
 }
 
 fn raise(hotel: TestHotel) -> Reply {
@@ -20,11 +20,11 @@ test "a collision holds back only the nights and rooms that both edits touched" 
     hotel = priced_hotel()
     _ = hotel.paint(hotel.ann, "festival", 6, june(["double"], 12, 18), `{"set":300}`)
     expect raise(hotel).json_at("held") == "[{june(["double"], 12, 18, ["fri", "sat"])}]"
-    expect [10, 11, 12, 18, 19].map(night => hotel.amount("double", night))
+    expect [10, 11, 12, 18, 19].map(night => hotel.amount(in_june(night), "double"))
       == ["100.00", "110.00", "300.00", "300.00", "110.00"]
-    expect hotel.amount("twin", 12) == "110.00"
+    expect hotel.amount("2027-06-12", "twin") == "110.00"
 
-    earlier = hotel.ann.get("{hotel.path}/grid?from=2027-06-12&through=2027-06-12&version=6")
+    earlier = hotel.grid("2027-06-12", "2027-06-12", version: 6)
     expect earlier.int_at("version") == 6
     expect earlier.json_at("nights.0.cells.double") == `{"amount":100.00,"version":6}`
   })
@@ -39,7 +39,7 @@ test "a retry gets the first receipt, even days later and after a crash" with sc
     start([])
     retry = raise(hotel)
     expect first.status() == 201 and retry.status() == 200 and retry.body == first.body
-    expect hotel.amount("double", 5) == "110.00"
+    expect hotel.amount("2027-06-05", "double") == "110.00"
   })
 }
 
@@ -49,12 +49,13 @@ test "whatever fails, a percentage that's sent several times applies once" with 
     hotel = priced_hotel()
     replies = simulate(() => tasks.map_index(2, _ => raise(hotel)))
     if replies.any(reply => reply.end is :status(200 | 201)) {
-      expect hotel.amount("double", 5) == "110.00"
+      expect hotel.amount("2027-06-05", "double") == "110.00"
     }
 
     retry = raise(hotel)
     expect retry.int_at("version") == 7 and retry.int_at("held.size") == 0
-    expect hotel.amount("double", 5) == "110.00" and hotel.amount("twin", 26) == "110.00"
+    expect hotel.amount("2027-06-05", "double") == "110.00"
+      and hotel.amount("2027-06-26", "twin") == "110.00"
   })
 }
 
@@ -69,7 +70,7 @@ test "when two managers paint at once, just one gets the night that they share" 
     winner = if replies[0].int_at("version") == 7 { 0 } else { 1 }
     expect replies[winner].json_at("held") == "[]"
     expect replies[1 - winner].json_at("held") == "[{june(["twin"], 2, 2)}]"
-    expect [1, 2, 3].map(night => hotel.amount("twin", night))
+    expect [1, 2, 3].map(night => hotel.amount(in_june(night), "twin"))
       == ["200.00", "20{winner}.00", "201.00"]
   })
 }
@@ -95,7 +96,7 @@ test "a relative change reports the cells that had no price" with scenarios {
     receipt = hotel.paint(hotel.ann, "more", 6, june(["twin"], 1, 9), `{"add":7.5}`)
     expect receipt.json_at("applied") == "[{june(["twin"], 1, 2)}]"
     expect receipt.json_at("unpriced") == "[{june(["twin"], 3, 9)}]"
-    expect hotel.amount("twin", 2) == "107.50"
+    expect hotel.amount("2027-06-02", "twin") == "107.50"
   })
 }
 
@@ -112,11 +113,13 @@ test "an edit that's refused changes nothing" with scenarios {
       == "unknown_room"
     expect hotel.paint(ann, "x", 7, twin, `{"percent":-100}`).status() == 400
     expect hotel.paint(hotel.sales, "x", 7, twin, `{"set":1}`).status() == 403
-    expect ann.get("{hotel.path}/grid?from=2027-06-02&through=2027-06-01").status() == 400
-    expect ann.get("{hotel.path}/rates").int_at("version") == 7
-    expect hotel.amount("twin", 1) == "100.00"
+    expect hotel.grid("2027-06-02", "2027-06-01").status() == 400
+    expect hotel.version() == 7
+    expect hotel.amount("2027-06-01", "twin") == "100.00"
   })
 }
+
+fn october_grid(hotel: TestHotel) -> Reply { hotel.grid("2027-10-01", "2027-10-03") }
 
 fn raise_october_1(hotel: TestHotel) -> Reply {
   hotel.paint(hotel.ann, "raise", 4, october(["double"], 1, 1), `{"percent":10}`)
@@ -125,9 +128,9 @@ fn raise_october_1(hotel: TestHotel) -> Reply {
 test "an edit against a version that a restore has lost is refused" with scenarios {
   with_server(() => {
     hotel = small_hotel()
-    (backup, early) = (back_up(), hotel.having_read(hotel.october_grid()))
+    (backup, early) = (back_up(), hotel.having_read(october_grid(hotel)))
     _ = hotel.paint(hotel.ann, "third", 3, october(["double"], 3, 3), `{"set":105}`)
-    misled = hotel.having_read(hotel.october_grid())
+    misled = hotel.having_read(october_grid(hotel))
     restore(backup)
     expect refusal(raise_october_1(misled)) == "409 history_changed"
 
@@ -136,15 +139,15 @@ test "an edit against a version that a restore has lost is refused" with scenari
       == 4
     expect refusal(raise_october_1(misled)) == "409 history_changed"
     expect refusal(misled.undo(hotel.ann, "oops", 4, "gala")) == "409 history_changed"
-    expect hotel.price(1) == "500.00" and hotel.version() == 4
+    expect hotel.price("2027-10-01", "double", "flex") == "500.00" and hotel.version() == 4
 
-    first = raise_october_1(hotel.having_read(hotel.october_grid()))
+    first = raise_october_1(hotel.having_read(october_grid(hotel)))
     expect first.status() == 201 and first.int_at("version") == 5
     for retry in [raise_october_1(misled), raise_october_1(hotel)] {
       expect retry.status() == 200 and retry.body == first.body
     }
 
-    expect hotel.price(1) == "550.00"
+    expect hotel.price("2027-10-01", "double", "flex") == "550.00"
 
     // A version that the backup had keeps its mark.
     late = early.paint(hotel.ann, "late", 3, october(["double"], 1, 2), `{"set":130}`)
@@ -158,16 +161,16 @@ test "the grid, the log and the collisions give their version's mark, as the pri
     with scenarios {
   with_server(() => {
     hotel = small_hotel()
-    earlier = hotel.october_grid().text_at("mark")
+    earlier = october_grid(hotel).text_at("mark")
     _ = hotel.paint(hotel.ann, "late", 2, october(["double"], 3, 3), `{"set":105}`)
-    latest = hotel.october_grid().text_at("mark")
+    latest = october_grid(hotel).text_at("mark")
     expect latest != earlier
     for path in ["changes", "changes?version=3", "collisions", "collisions/late", "prices"] {
       shown = hotel.ann.get("{hotel.path}/{path}")
       expect shown.int_at("version") == 4 and shown.text_at("mark") == latest
     }
 
-    past = hotel.ann.get("{hotel.path}/grid?from=2027-10-01&through=2027-10-01&version=3")
+    past = hotel.grid("2027-10-01", "2027-10-01", version: 3)
     expect past.text_at("mark") == earlier
   })
 }

@@ -1,6 +1,6 @@
 import server/scenarios { kill, start }
 import ./scenes {
-  TestHotel, all_at, bargain_hotel, hire, june, log_in_admin, no_nights, object, october,
+  TestHotel, all_at, bargain_hotel, hire, june, log_in_admin, no_nights, object, october, parts,
   priced_hotel, refusal, small_hotel, with_server,
 }
 
@@ -10,7 +10,7 @@ test "a regional manager sets and removes floors" with scenarios {
     expect hotel.set_floors(june(["twin", "suite"], 1, 2), "90").int_at("version") == 7
     expect hotel.set_floors(june(["twin"], 2, 3), "null").int_at("version") == 8
 
-    shown = hotel.ann.get("{hotel.path}/grid?from=2027-06-01&through=2027-06-03")
+    shown = hotel.grid("2027-06-01", "2027-06-03")
     expect shown.json_at("nights.0.floors.twin.amount") == "90.00"
     expect shown.json_at("nights.1.floors") == `{"suite":{"amount":90.00,"version":7}}`
     expect shown.json_at("nights.2.floors") == `{}`
@@ -49,7 +49,7 @@ test "a floor that's retried with its key doesn't undo a later one, even after a
     expect first.status() == 200 and retry.status() == 200 and retry.body == first.body
     expect keyed.set_floors(twin, "95").text_at("error") == "key_reused"
 
-    why = hotel.ann.get("{hotel.path}/prices/2027-06-01/twin/flex")
+    why = hotel.explain("2027-06-01", "twin", "flex")
     expect why.json_at("breakdown.price") == "120.00" and why.int_at("version") == 8
   })
 }
@@ -70,17 +70,15 @@ test "a suite is lifted to its base's floor, which the grid shows only on the ba
   with_server(() => {
     hotel = bargain_hotel()
     _ = hotel.set_floors(october(["double"], 1, 1), "90")
-    expect hotel.changes_since(5) == all_at(["double", "suite"], "90.00")
+    expect hotel.changes_since(5) == all_at("2027-10-01", ["double", "suite"], "90.00")
 
-    path = "{hotel.path}/prices/2027-10-01/suite/saver"
-    why = hotel.ann.get(path)
-    parts = ["painted", "supplement", "discount", "rounding", "lift_to_floor", "price"]
-    expect parts.map(name => why.json_at("breakdown.{name}"))
-      == ["12.00", "45.50", "-7.19", "-0.31", "40.00", "90.00"]
+    why = hotel.explain("2027-10-01", "suite", "saver")
+    expect parts(why) == ["12.00", "45.50", "-7.19", "-0.31", "0.00", "40.00", "90.00"]
     expect why.text_at("floor.room") == "double" and why.int_at("floor.version") == 6
-    expect hotel.ann.get("{path}?version=5").json_at("breakdown.price") == "50.00"
+    then = hotel.explain("2027-10-01", "suite", "saver", version: 5)
+    expect then.json_at("breakdown.price") == "50.00"
 
-    shown = hotel.ann.get("{hotel.path}/grid?from=2027-10-01&through=2027-10-01")
+    shown = hotel.grid("2027-10-01", "2027-10-01")
     expect shown.json_at("nights.0.floors") == `{"double":{"amount":90.00,"version":6}}`
   })
 }
@@ -93,22 +91,22 @@ test "a suite has the higher of its own floor and its current base's, while it i
     _ = hotel.set_floors(october(["double"], 1, 1), "90")
     _ = hotel.set_floors(suite, "90")
     expect hotel.changes_since(6).is_empty()
-    why = hotel.ann.get("{hotel.path}/prices/2027-10-01/suite/saver")
+    why = hotel.explain("2027-10-01", "suite", "saver")
     expect why.text_at("floor.room") == "suite" and why.int_at("floor.version") == 7
     _ = hotel.set_floors(suite, "110")
-    expect hotel.changes_since(7) == all_at(["suite"], "110.00")
+    expect hotel.changes_since(7) == all_at("2027-10-01", ["suite"], "110.00")
     _ = hotel.set_floors(suite, "80")
-    expect hotel.changes_since(8) == all_at(["suite"], "90.00")
+    expect hotel.changes_since(8) == all_at("2027-10-01", ["suite"], "90.00")
 
     _ = rita.put("{rooms}/suite", `{"base":"double","supplement":45.50,"inherits_floor":false}`)
-    expect hotel.changes_since(9) == all_at(["suite"], "80.00")
+    expect hotel.changes_since(9) == all_at("2027-10-01", ["suite"], "80.00")
 
     _ = rita.put("{rooms}/twin", `{}`)
     _ = hotel.paint(hotel.ann, "twin", 11, october(["twin"], 1, 1), `{"set":20}`)
     expect rita.put("{rooms}/suite", `{"base":"twin","supplement":45.50}`).int_at("version") == 13
     expect hotel.changes_since(12).is_empty()
     _ = hotel.set_floors(october(["twin"], 1, 1), "100")
-    expect hotel.changes_since(13) == all_at(["suite", "twin"], "100.00")
+    expect hotel.changes_since(13) == all_at("2027-10-01", ["suite", "twin"], "100.00")
   })
 }
 

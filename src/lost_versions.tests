@@ -3,7 +3,8 @@
 // that another restore has lost.
 import server/scenarios { Reply, kill, start }
 import ./scenes {
-  Backup, TestHotel, back_up, object, october, refusal, restore, small_hotel, with_server,
+  Backup, TestHotel, back_up, in_october, object, october, refusal, restore, small_hotel,
+  with_server,
 }
 
 type Day = Int where 1 <= it <= 3
@@ -55,7 +56,9 @@ fn World.take_step(edit self, step: Step) {
   }
 }
 
-fn prices(hotel: TestHotel) -> List<Text?> { [1, 2, 3].map(day => hotel.price(day)) }
+fn prices(hotel: TestHotel) -> List<Text?> {
+  [1, 2, 3].map(day => hotel.price(in_october(day), "double", "flex"))
+}
 
 fn play(earlier: [Step], view: View, later: [Step], write: Write) {
   with_server(() => {

@@ -267,8 +267,7 @@ fn Pair.act(edit self, action: Action) {
 // Asks about each of a day's prices, as of the model's version.
 fn compare_explanations(hotel: TestHotel, then: Model, day: Int) {
   for (room, _, plan) in model.rates_on(day) {
-    path = "{hotel.path}/prices/{in_june(day)}/{room}/{plan}"
-    reply = hotel.ann.get("{path}?version={then.version()}")
+    reply = hotel.explain(in_june(day), room, plan, version: then.version())
     parts = then.parts((room, day, plan)) else {
       expect reply.status() == 404
       continue
@@ -318,7 +317,7 @@ fn Pair.compare_collisions(self) {
 }
 
 fn Pair.fetch_changes(edit self) {
-  reply = @hotel.sales.get("{@hotel.path}/prices?since={@synced_version}")
+  reply = @hotel.fetch("since={@synced_version}")
   for change in json.decode<Prices>(reply.body).prices {
     sold: Sold = (change.room, change.night.day, change.plan)
     expect @synced.get(sold) != change.price?.units

@@ -72,12 +72,12 @@ fn World.take_step(edit self, step: Step) {
 // A sales system that's up to date. To save time, it takes its prices from `latest`, and fetches
 // just one night, for its next query.
 fn start_again(hotel: TestHotel, latest: Snapshot) -> Sales {
-  page = hotel.sales.get("{hotel.path}/prices?through={first_night}")
+  page = hotel.fetch("through={first_night}")
   Sales { query: since(page), prices: latest.prices, from: latest.id }
 }
 
 fn World.fetch_page(edit self) {
-  reply = @hotel.sales.get("{@hotel.path}/prices?{@sales.query}")
+  reply = @hotel.fetch(@sales.query)
   (some(_), some(target)) = (@find(@sales.from), @find(@sales.to else @latest().id)) else {
     expect reply.status() == 409 and reply.text_at("error") == "history_changed"
     @sales = start_again(@hotel, @latest())

@@ -156,16 +156,6 @@ pub fn small_hotel(name: Str = "seaview") -> TestHotel {
   hotel
 }
 
-pub fn TestHotel.october_grid(self) -> Reply {
-  @ann.get("{@path}/grid?from=2027-10-01&through=2027-10-03")
-}
-
-// What the double sells at on a day of October, under the plan "flex", if it's on sale.
-pub fn TestHotel.price(self, day: Int) -> Text? {
-  why = @ann.get("{@path}/prices/{in_october(day)}/double/flex")
-  if why.status() == 404 { none } else { why.json_at("breakdown.price") }
-}
-
 // A reply's status and its error, as in "409 stale".
 pub fn refusal(reply: Reply) -> Text { "{reply.status()} {reply.text_at("error")}" }
 
@@ -188,12 +178,6 @@ pub fn TestHotel.undo(self, author: TestClient, id: Str, base: Int, target: Str)
 
 // The query for the changes that follow a page of prices.
 pub fn since(page: Reply) -> Text { "since={page.int_at("version")}&mark={page.text_at("mark")}" }
-
-// The amount that's painted in a room on a day of June.
-pub fn TestHotel.amount(self, room: Str, day: Int) -> Text {
-  shown = @ann.get("{@path}/grid?from={in_june(day)}&through={in_june(day)}")
-  shown.json_at("nights.0.cells.{room}.amount")
-}
 
 // With no `cells`, this settles all that the edit still has held.
 pub fn TestHotel.settle(self, id: Str, base: Int, decision: Str, cells: Str = "null") -> Reply {
@@ -222,23 +206,59 @@ pub fn TestHotel.with_key(self, key: Str) -> TestHotel {
 
 pub fn TestHotel.version(self) -> Int { @ann.get("{@path}/rates").int_at("version") }
 
-// The room, plan and price of each change since a version.
-pub fn TestHotel.changes_since(self, version: Int) -> List<Text> {
-  page = @sales.get("{@path}/prices?since={version}")
+// With no `version`, this and `explain` ask about the latest.
+pub fn TestHotel.grid(self, first: Str, last: Str, version: Int? = none) -> Reply {
+  as_of = version.map(number => "&version={number}") else ""
+  @ann.get("{@path}/grid?from={first}&through={last}{as_of}")
+}
+
+// The amount that's painted in a room, or "empty" if no room has one that night.
+pub fn TestHotel.amount(self, night: Str, room: Str) -> Text {
+  shown = @grid(night, night)
+  if shown.json_at("nights.0.cells") == `{}` { return "empty" }
+  shown.json_at("nights.0.cells.{room}.amount")
+}
+
+pub fn TestHotel.explain(self, night: Str, room: Str, plan: Str, version: Int? = none) -> Reply {
+  as_of = version.map(number => "?version={number}") else ""
+  @ann.get("{@path}/prices/{night}/{room}/{plan}{as_of}")
+}
+
+// An explanation's breakdown, from `painted` to `price`.
+pub fn parts(why: Reply) -> List<Text> {
+  names = ["painted", "supplement", "discount", "rounding", "cut_to_cap", "lift_to_floor", "price"]
+  names.map(name => why.json_at("breakdown.{name}"))
+}
+
+// What a room sells at under a plan, if it's on sale.
+pub fn TestHotel.price(self, night: Str, room: Str, plan: Str) -> Text? {
+  why = @explain(night, room, plan)
+  if why.status() == 404 { none } else { why.json_at("breakdown.price") }
+}
+
+// The sales system's request for a page of prices.
+pub fn TestHotel.fetch(self, query: Str = "") -> Reply { @sales.get("{@path}/prices?{query}") }
+
+// A page's prices, each as in "2027-06-09 double flex 101.00".
+pub fn lines(page: Reply) -> List<Text> {
   List.filled_by(page.int_at("prices.size"), i => {
-    names = ["room", "plan"].map(field => page.text_at("prices.{i}.{field}"))
+    names = ["night", "room", "plan"].map(field => page.text_at("prices.{i}.{field}"))
     "{names.join(" ")} {page.json_at("prices.{i}.price")}"
   })
 }
 
-// What `changes_since` lists if these rooms now have one price under both plans.
-pub fn all_at(rooms: [Str], price: Str) -> List<Text> {
-  rooms.flat_map(room => ["flex", "saver"].map(plan => "{room} {plan} {price}"))
+pub fn TestHotel.changes_since(self, version: Int) -> List<Text> {
+  lines(@fetch("since={version}"))
+}
+
+// The `lines` of a night on which these rooms have one price under both "flex" and "saver".
+pub fn all_at(night: Str, rooms: [Str], price: Str) -> List<Text> {
+  rooms.flat_map(room => ["flex", "saver"].map(plan => "{night} {room} {plan} {price}"))
 }
 
 // A cursor for June 12 and 13, with the mark of the hotel's latest version.
 pub fn TestHotel.cursor(self, from_version: Int, to_version: Int) -> Text {
-  mark = @sales.get("{@path}/prices?through=2000-01-01").text_at("mark")
+  mark = @fetch("through=2000-01-01").text_at("mark")
   "{from_version}_{to_version}_2027-06-12_2027-06-13.{mark}"
 }
 

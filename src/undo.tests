@@ -3,41 +3,16 @@ import tasks
 import server/scenarios { Reply, kill, start }
 import ./scenes { TestHotel, in_october, object, october, slipped_hotel, with_server }
 
-// A room's changed prices, each after its day.
-fn changed(hotel: TestHotel, since: Int, room: Str) -> List<Text> {
-  page = hotel.sales.get("{hotel.path}/prices?since={since}")
-  var found = List<Text>()
-  for i in 0..page.int_at("prices.size") {
-    if page.text_at("prices.{i}.room") != room { continue }
-    day = page.text_at("prices.{i}.night")
-    found.push("{day.trim_prefix("2027-10-0")}: {page.json_at("prices.{i}.price")}")
-  }
-
-  found
-}
-
-fn explain(hotel: TestHotel, day: Int, query: Str = "") -> Reply {
-  hotel.ann.get("{hotel.path}/prices/{in_october(day)}/double/flex{query}")
-}
-
 // A cell's amounts, each after the version that wrote it.
 fn history(hotel: TestHotel, day: Int) -> List<Text> {
-  why = explain(hotel, day)
+  why = hotel.explain(in_october(day), "double", "flex")
   List.filled_by(why.int_at("history.size"), i => {
     "{why.int_at("history.{i}.version")}: {why.json_at("history.{i}.amount")}"
   })
 }
 
-fn grid(hotel: TestHotel, day: Int) -> Reply {
-  hotel.ann.get("{hotel.path}/grid?from={in_october(day)}&through={in_october(day)}")
-}
-
 fn amounts(hotel: TestHotel, days: [Int]) -> List<Text> {
-  days.map(day => {
-    shown = grid(hotel, day)
-    if shown.json_at("nights.0.cells") == `{}` { return "empty" }
-    shown.json_at("nights.0.cells.double.amount")
-  })
+  days.map(day => hotel.amount(in_october(day), "double"))
 }
 
 test "an undo gives each cell what it had, and takes a new night off sale" with scenarios {
@@ -47,17 +22,28 @@ test "an undo gives each cell what it had, and takes a new night off sale" with 
     expect first.status() == 201
     expect first.body
       == object("'version':8,'applied':[{october(["double"], 1, 5)}],'held':[],'unpriced':[]")
-    expect hotel.changes_since(7).size == 10 and hotel.changes_since(6).is_empty()
-    expect changed(hotel, 7, "double")
-      == ["1: 120.00", "2: 150.55", "3: 120.00", "4: 120.00", "5: null"]
-    expect changed(hotel, 7, "suite")
-      == ["1: 165.50", "2: 196.05", "3: 165.50", "4: 165.50", "5: null"]
+    expect hotel.changes_since(6).is_empty()
+    expect hotel.changes_since(7) == [
+      "2027-10-01 double flex 120.00",
+      "2027-10-01 suite flex 165.50",
+      "2027-10-02 double flex 150.55",
+      "2027-10-02 suite flex 196.05",
+      "2027-10-03 double flex 120.00",
+      "2027-10-03 suite flex 165.50",
+      "2027-10-04 double flex 120.00",
+      "2027-10-04 suite flex 165.50",
+      "2027-10-05 double flex null",
+      "2027-10-05 suite flex null",
+    ]
 
     expect history(hotel, 2) == ["8: 150.55", "7: 12.00", "6: 150.55", "5: 120.00"]
-    expect explain(hotel, 2).text_at("history.0.edit_id") == "u1"
-    expect explain(hotel, 2).json_at("history.0.change") == `{"undo":"slip"}`
-    expect amounts(hotel, [5]) == ["empty"] and explain(hotel, 5).status() == 404
-    expect explain(hotel, 5, "?version=7").json_at("breakdown.price") == "12.00"
+    why = hotel.explain("2027-10-02", "double", "flex")
+    expect why.text_at("history.0.edit_id") == "u1"
+    expect why.json_at("history.0.change") == `{"undo":"slip"}`
+    expect amounts(hotel, [5]) == ["empty"]
+    expect hotel.explain("2027-10-05", "double", "flex").status() == 404
+    then = hotel.explain("2027-10-05", "double", "flex", version: 7)
+    expect then.json_at("breakdown.price") == "12.00"
 
     kill()
     start([])
@@ -99,9 +85,12 @@ test "a cell that has another amount is held, and accepting may empty it" with s
     expect [0, 1].map(i => shown.json_at("cells.{i}.proposed")) == ["120.00", "null"]
 
     expect hotel.settle("u1", 9, `"accept"`).int_at("version") == 10
-    expect hotel.changes_since(9).size == 4
-    expect changed(hotel, 9, "double") == ["4: 120.00", "5: null"]
-    expect changed(hotel, 9, "suite") == ["4: 165.50", "5: null"]
+    expect hotel.changes_since(9) == [
+      "2027-10-04 double flex 120.00",
+      "2027-10-04 suite flex 165.50",
+      "2027-10-05 double flex null",
+      "2027-10-05 suite flex null",
+    ]
   })
 }
 
@@ -206,11 +195,17 @@ test "floors aren't undone, and today's lift the restored amounts" with scenario
     _ = hotel.set_floors(october(["double"], 1, 5), "130")
     expect hotel.undo(hotel.bo, "u1", 7, "slip").json_at("applied")
       == "[{october(["double"], 1, 5)}]"
-    expect hotel.changes_since(8).size == 7
-    expect changed(hotel, 8, "double") == ["2: 150.55", "5: null"]
-    expect changed(hotel, 8, "suite")
-      == ["1: 165.50", "2: 196.05", "3: 165.50", "4: 165.50", "5: null"]
-    expect grid(hotel, 5).json_at("nights.0.floors") == `{"double":{"amount":130.00,"version":8}}`
+    expect hotel.changes_since(8) == [
+      "2027-10-01 suite flex 165.50",
+      "2027-10-02 double flex 150.55",
+      "2027-10-02 suite flex 196.05",
+      "2027-10-03 suite flex 165.50",
+      "2027-10-04 suite flex 165.50",
+      "2027-10-05 double flex null",
+      "2027-10-05 suite flex null",
+    ]
+    shown = hotel.grid("2027-10-05", "2027-10-05")
+    expect shown.json_at("nights.0.floors") == `{"double":{"amount":130.00,"version":8}}`
   })
 }
 

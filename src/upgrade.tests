@@ -8,7 +8,7 @@ import ./scenes { TestHotel, all_at, log_in_as, no_nights, october, refusal, res
 // other a floor of 120.
 const floor_90: [u8] = embed "../test/old_data/floor_90.journal"
 const floor_120: [u8] = embed "../test/old_data/floor_120.journal"
-const path = "/hotels/0664852a4e81c0be714d847a1aecf636"
+const bargain_path = "/hotels/0664852a4e81c0be714d847a1aecf636"
 
 // This is from before there were undos, and has the hotel of `scenes.slipped_hotel`. From there,
 // "wide" set October 2 to 6 to 200 against version 6, and its October 2 was accepted as version 9.
@@ -18,8 +18,7 @@ const slipped_path = "/hotels/066485c8ba992021341edb790b7ff9b8"
 // This is from before collisions had `undone_by`, and has two hotels that began as
 // `scenes.small_hotel`. At "seaview", "slip" was held on October 2, and "oops" undid it as version
 // 6. At "inn", versions 4 and 5 are the edit "weekend" and a floor, neither of which covers a
-//    night.
-// That release wrote it in a scene, so its staff can log in here.
+// night. That release wrote it in a scene, so its staff can log in here.
 const before_undone_by: [u8] = embed "../test/old_data/before_undone_by.journal"
 const seaview_path = "/hotels/0668a13e0986b855e596c7be03397b01"
 const inn_path = "/hotels/0668a13e0b6f00a84e22774c8aaa9d48"
@@ -31,7 +30,7 @@ fn with_upgraded_server(scene: fn()) {
   scenarios.run(main.main, autostart: false, settings: settings, scene)
 }
 
-fn open_hotel(journal: [u8], hotel_path: Str = path) -> TestHotel {
+fn open_hotel(journal: [u8], hotel_path: Str = bargain_path) -> TestHotel {
   restore(Map.of_pairs([("data/state.0", copy journal)]))
   login = log_in_as("heir")
   heir = as_user("heir").with_login(login)
@@ -50,13 +49,11 @@ fn open_staffed_hotel(name: Str, hotel_path: Str) -> TestHotel {
   TestHotel { path: hotel_path, regional: staff[0], ann: staff[1], bo: staff[2], sales: staff[3] }
 }
 
-fn fetched(hotel: TestHotel, query: Str) -> Reply { hotel.sales.get("{path}/prices?{query}") }
-
 test "an old version's mark lasts until a restore loses that version" with scenarios {
   with_upgraded_server(() => {
-    query = since(fetched(open_hotel(floor_90), ""))
-    expect fetched(open_hotel(floor_90), query).int_at("prices.size") == 0
-    expect fetched(open_hotel(floor_120), query).text_at("error") == "history_changed"
+    query = since(open_hotel(floor_90).fetch())
+    expect open_hotel(floor_90).fetch(query).int_at("prices.size") == 0
+    expect open_hotel(floor_120).fetch(query).text_at("error") == "history_changed"
   })
 }
 
@@ -64,22 +61,26 @@ test "a fetch goes on across the upgrade, but not to a version that came after i
   with_upgraded_server(() => {
     hotel = open_hotel(floor_90)
     expect hotel.set_floors(october(["double"], 1, 1), "120").int_at("version") == 7
-    expect fetched(hotel, "cursor=0_6_2027-10-01_9999-12-31").json_at("prices.0.price") == "90.00"
-    expect fetched(hotel, "cursor=0_7_2027-10-01_9999-12-31").text_at("error") == "history_changed"
+    expect hotel.fetch("cursor=0_6_2027-10-01_9999-12-31").json_at("prices.0.price") == "90.00"
+    expect hotel.fetch("cursor=0_7_2027-10-01_9999-12-31").text_at("error") == "history_changed"
   })
 }
 
 test "the upgrade moves no price, and an old suite inherits once it's put again" with scenarios {
   with_upgraded_server(() => {
     hotel = open_hotel(floor_90)
-    rates = hotel.ann.get("{path}/rates")
+    rates = hotel.ann.get("{hotel.path}/rates")
     expect rates.int_at("version") == 6 and rates.json_at("rooms.suite.inherits_floor") == "false"
-    expect hotel.changes_since(0)
-      == ["double flex 90.00", "double saver 90.00", "suite flex 57.50", "suite saver 50.00"]
+    expect hotel.changes_since(0) == [
+      "2027-10-01 double flex 90.00",
+      "2027-10-01 double saver 90.00",
+      "2027-10-01 suite flex 57.50",
+      "2027-10-01 suite saver 50.00",
+    ]
 
-    _ = hotel.regional.put("{path}/rooms/suite", `{"base":"double","supplement":45.50}`)
-    expect hotel.changes_since(6) == all_at(["suite"], "90.00")
-    why = hotel.ann.get("{path}/prices/2027-10-01/suite/saver?version=6")
+    _ = hotel.define(:suite)
+    expect hotel.changes_since(6) == all_at("2027-10-01", ["suite"], "90.00")
+    why = hotel.explain("2027-10-01", "suite", "saver", version: 6)
     expect why.json_at("breakdown.price") == "50.00" and not why.contains(`"floor"`)
   })
 }
@@ -87,11 +88,11 @@ test "the upgrade moves no price, and an old suite inherits once it's put again"
 test "an old plan has no cap until it's put with one" with scenarios {
   with_upgraded_server(() => {
     hotel = open_hotel(floor_90)
-    expect not hotel.ann.get("{path}/rates").json_at("plans").contains("cap")
+    expect not hotel.ann.get("{hotel.path}/rates").json_at("plans").contains("cap")
     _ = hotel.set_floors(october(["double"], 1, 1), "null")
-    _ = hotel.regional.put("{path}/plans/flex", `{"cap":40}`)
-    expect hotel.changes_since(7) == ["suite flex 40.00"]
-    why = hotel.ann.get("{path}/prices/2027-10-01/suite/flex?version=6")
+    _ = hotel.define(:flex, cap: "40")
+    expect hotel.changes_since(7) == ["2027-10-01 suite flex 40.00"]
+    why = hotel.explain("2027-10-01", "suite", "flex", version: 6)
     expect why.json_at("breakdown.cut_to_cap") == "0.00"
     expect why.json_at("breakdown.price") == "57.50"
   })
@@ -119,7 +120,7 @@ test "an old undo shows on its target's collision, and makes an accept stale" wi
     expect hotel.ann.get("{hotel.path}/collisions").text_at("collisions.0.undone_by") == "oops"
     expect refusal(hotel.settle("slip", 5, `"accept"`)) == "409 stale"
     expect hotel.ann.get("{hotel.path}/collisions/slip").text_at("undone_by") == "oops"
-    expect hotel.version() == 6 and hotel.price(2) == "300.00"
+    expect hotel.version() == 6 and hotel.price("2027-10-02", "double", "flex") == "300.00"
   })
 }
 
