@@ -1,8 +1,10 @@
 import tasks
 import server/scenarios {
-  Reply, TestClient, anonymous, as_user, checkpoint, count_writes_containing, kill, start,
+  Reply, TestClient, anonymous, as_user, checkpoint, count_writes_containing,
 }
-import ./scenes { june, log_in_admin, log_in_as, object, priced_hotel, sign_up, with_server }
+import ./scenes {
+  june, log_in_admin, log_in_as, object, priced_hotel, restart, sign_up, with_server,
+}
 
 const first = "a long password"
 const second = "another long one"
@@ -33,8 +35,7 @@ test "a new password ends the old one and every earlier token, and keeps the mem
       expect not earlier.any(is_signed_in) and is_signed_in(ann) and is_signed_in(hotel.bo)
       expect log_in_as("seaview-ann", first).status() == 401
       expect log_in_as("seaview-ann", second).status() == 200
-      kill()
-      start([])
+      restart()
     }
   })
 }
@@ -59,8 +60,7 @@ test "a refused change of password changes nothing" with scenarios {
 test "an admin stays one, and a restart doesn't bring back ADMIN_PASSWORD" with scenarios {
   with_server(() => {
     admin = as_user("admin").with_login(change(log_in_admin(), first, second))
-    kill()
-    start([])
+    restart()
     expect log_in_as("admin", first).status() == 401 and log_in_as("admin", second).status() == 200
     expect admin.post("/hotels", `{"name":"Seaview"}`).status() == 201
   })

@@ -1,6 +1,6 @@
 // A plan's cap, through the routes. Each edit is of the double, in October 2027.
-import server/scenarios { Reply, kill, start }
-import ./scenes { TestHotel, hotel_with, october, parts, with_server }
+import server/scenarios { Reply }
+import ./scenes { TestHotel, hotel_with, october, parts, restart, with_server }
 
 // A hotel at version 6, where the double is 120.00, 300.00 and 120.00 from October 1 through 3.
 fn festival_hotel() -> TestHotel {
@@ -26,10 +26,7 @@ test "a cap brings down just its own plan's higher prices, and outlasts a restar
   restarts = each(false, true)
   with_server(() => {
     hotel = capped_hotel()
-    if restarts {
-      kill()
-      start([])
-    }
+    if restarts { restart() }
 
     expect hotel.changes_since(6)
       == ["2027-10-02 double corp 149.50", "2027-10-02 suite corp 149.50"]

@@ -1,6 +1,6 @@
 import server/scenarios { Reply }
 import ./scenes {
-  log_in_admin, object, october, sign_up, slipped_hotel, staffed_hotel, with_server,
+  log_in_admin, object, october, refusal, sign_up, slipped_hotel, staffed_hotel, with_server,
 }
 
 fn versions_in(page: Reply) -> List<Int> {
@@ -69,7 +69,7 @@ test "only a hotel's own managers read its log, or undo its edits" with scenario
     mark = rival.ann.get("{rival.path}/prices").text_at("mark")
     expect rival.ann.get("{rival.path}/changes").body
       == object("'version':0,'mark':'{mark}','changes':[]")
-    expect rival.undo(rival.ann, "u1", 0, "slip").text_at("error") == "unknown_edit"
+    expect refusal(rival.undo(rival.ann, "u1", 0, "slip")) == "422 unknown_edit"
   })
 }
 

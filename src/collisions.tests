@@ -1,8 +1,8 @@
 import tasks
-import server/scenarios { Reply, kill, start }
+import server/scenarios { Reply }
 import ./scenes {
-  TestHotel, back_up, disputed_hotel, in_june, june, october, priced_hotel, refusal, restore,
-  small_hotel, with_server,
+  TestHotel, back_up, disputed_hotel, in_june, june, october, priced_hotel, refusal, restart,
+  restore, small_hotel, with_server,
 }
 
 test "a collision is listed as a range, and shown night by night" with scenarios {
@@ -43,8 +43,7 @@ test "a regional manager settles a collision in parts" with scenarios {
     middle = hotel.settle("raise", 8, `{"set":330}`, june(["double", "twin"], 14, 15))
     expect middle.json_at("settled") == "[{june(["double"], 14, 15)}]"
     expect middle.json_at("held") == "[{june(["double"], 12, 13)},{june(["double"], 16, 18)}]"
-    expect hotel.settle("raise", 9, `"accept"`, june(["double"], 14, 15)).text_at("error")
-      == "not_held"
+    expect refusal(hotel.settle("raise", 9, `"accept"`, june(["double"], 14, 15))) == "409 not_held"
     expect hotel.settle("raise", 8, `"accept"`, june(["double"], 1, 13)).status() == 200
     expect hotel.settle("raise", 8, `"keep"`).json_at("held") == "[]"
 
@@ -59,9 +58,9 @@ test "a settlement doesn't overwrite a price that the regional manager hasn't se
   with_server(() => {
     hotel = disputed_hotel()
     _ = hotel.paint(hotel.ann, "finale", 8, june(["double"], 18, 18), `{"set":400}`)
-    expect hotel.settle("raise", 8, `"accept"`).text_at("error") == "stale"
+    expect refusal(hotel.settle("raise", 8, `"accept"`)) == "409 stale"
     expect hotel.amount("2027-06-12", "double") == "300.00"
-    expect hotel.settle("raise", 10, `"accept"`).text_at("error") == "unknown_version"
+    expect refusal(hotel.settle("raise", 10, `"accept"`)) == "422 unknown_version"
     expect hotel.settle("raise", 9, `"accept"`).status() == 200
     expect hotel.amount("2027-06-18", "double") == "110.00"
   })
@@ -119,12 +118,11 @@ test "a settlement that's retried with its key gets the first reply, even after 
     keyed = hotel.with_key("settle-raise")
     first = keyed.settle("raise", 8, `"accept"`)
     _ = hotel.paint(hotel.ann, "later", 9, june(["double"], 12, 12), `{"set":400}`)
-    kill()
-    start([])
+    restart()
     retry = keyed.settle("raise", 8, `"accept"`)
     expect first.status() == 200 and retry.status() == 200 and retry.body == first.body
     expect hotel.amount("2027-06-12", "double") == "400.00" and hotel.version() == 10
-    expect keyed.settle("raise", 8, `"keep"`).text_at("error") == "key_reused"
+    expect refusal(keyed.settle("raise", 8, `"keep"`)) == "409 key_reused"
     expect hotel.settle("raise", 8, `"accept"`).status() == 404
   })
 }
@@ -170,10 +168,7 @@ test "a regional manager who looked before a slip was undone can't accept it" wi
   with_server(() => {
     hotel = hotel_with_held_slip()
     expect hotel.undo(hotel.ann, "oops", 5, "slip").int_at("version") == 6
-    if each(false, true) {
-      kill()
-      start([])
-    }
+    if each(false, true) { restart() }
 
     reply = hotel.settle("slip", 5, `"accept"`)
     expect hotel.price("2027-10-02", "double", "flex") == "300.00"

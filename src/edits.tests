@@ -1,8 +1,8 @@
 import tasks
-import server/scenarios { Reply, day, kill, start, wait }
+import server/scenarios { Reply, day, wait }
 import ./scenes {
   TestHotel, back_up, furnished_hotel, in_june, june, object, october, priced_hotel, refusal,
-  restore, small_hotel, with_server,
+  restart, restore, small_hotel, with_server,
 }
 
 fn raise(hotel: TestHotel) -> Reply {
@@ -35,8 +35,7 @@ test "a retry gets the first receipt, even days later and after a crash" with sc
     hotel = priced_hotel()
     first = raise(hotel)
     wait(day * 2)
-    kill()
-    start([])
+    restart()
     retry = raise(hotel)
     expect first.status() == 201 and retry.status() == 200 and retry.body == first.body
     expect hotel.amount("2027-06-05", "double") == "110.00"
@@ -79,13 +78,13 @@ test "an id can't be used for another instruction, or by another manager" with s
   with_server(() => {
     hotel = priced_hotel()
     cells = june(["double", "twin"], 1, 30)
-    expect hotel.paint(hotel.ann, "opening", 5, cells, `{"set":90}`).text_at("error") == "id_reused"
+    expect refusal(hotel.paint(hotel.ann, "opening", 5, cells, `{"set":90}`)) == "409 id_reused"
     for (base, named) in [(6, cells), (5, june(["twin"], 1, 30))] {
       reply = hotel.paint(hotel.ann, "opening", base, named, `{"set":100}`)
-      expect reply.text_at("error") == "id_reused"
+      expect refusal(reply) == "409 id_reused"
     }
 
-    expect hotel.paint(hotel.bo, "opening", 5, cells, `{"set":100}`).text_at("error") == "id_reused"
+    expect refusal(hotel.paint(hotel.bo, "opening", 5, cells, `{"set":100}`)) == "409 id_reused"
   })
 }
 
@@ -105,12 +104,12 @@ test "an edit that's refused changes nothing" with scenarios {
     hotel = priced_hotel()
     (ann, twin) = (hotel.ann, june(["twin"], 1, 9))
     _ = hotel.paint(ann, "cheap", 6, june(["twin"], 9, 9), `{"set":20}`)
-    expect hotel.paint(ann, "x", 7, twin, `{"add":-20}`).text_at("error") == "out_of_range"
-    expect hotel.paint(ann, "x", 8, twin, `{"set":1}`).text_at("error") == "unknown_version"
-    expect hotel.paint(ann, "x", 7, june(["suite"], 1, 1), `{"set":1}`).text_at("error")
-      == "derived_room"
-    expect hotel.paint(ann, "x", 7, june(["loft"], 1, 1), `{"set":1}`).text_at("error")
-      == "unknown_room"
+    expect refusal(hotel.paint(ann, "x", 7, twin, `{"add":-20}`)) == "422 out_of_range"
+    expect refusal(hotel.paint(ann, "x", 8, twin, `{"set":1}`)) == "422 unknown_version"
+    expect refusal(hotel.paint(ann, "x", 7, june(["suite"], 1, 1), `{"set":1}`))
+      == "422 derived_room"
+    expect refusal(hotel.paint(ann, "x", 7, june(["loft"], 1, 1), `{"set":1}`))
+      == "422 unknown_room"
     expect hotel.paint(ann, "x", 7, twin, `{"percent":-100}`).status() == 400
     expect hotel.paint(hotel.sales, "x", 7, twin, `{"set":1}`).status() == 403
     expect hotel.grid("2027-06-02", "2027-06-01").status() == 400

@@ -1,12 +1,8 @@
 import tasks
-import server/scenarios { Reply, checkpoint, kill, move_clock, start }
+import server/scenarios { Reply, checkpoint, move_clock }
 import ./scenes {
-  back_up, bargain_hotel, furnished_hotel, june, lines, object, october, priced_hotel, restore,
-  since, small_hotel, staffed_hotel, with_server,
-}
-
-fn is_history_changed(reply: Reply) -> Bool {
-  reply.status() == 409 and reply.text_at("error") == "history_changed"
+  back_up, bargain_hotel, furnished_hotel, june, lines, object, october, priced_hotel, refusal,
+  restart, restore, since, small_hotel, staffed_hotel, with_server,
 }
 
 test "a sales system gets the derived prices that moved, and not those that rounding kept"
@@ -65,9 +61,9 @@ test "an edit between two pages is left for the next fetch" with scenarios {
 test "a fetch from a version or a cursor that was never given out is refused" with scenarios {
   with_server(() => {
     hotel = priced_hotel()
-    expect hotel.fetch("since=7").text_at("error") == "unknown_version"
-    expect is_history_changed(hotel.fetch("cursor=0_7_2027-06-01_2027-06-30"))
-    expect hotel.fetch("cursor={hotel.cursor(7, 6)}").text_at("error") == "unknown_version"
+    expect refusal(hotel.fetch("since=7")) == "422 unknown_version"
+    expect refusal(hotel.fetch("cursor=0_7_2027-06-01_2027-06-30")) == "409 history_changed"
+    expect refusal(hotel.fetch("cursor={hotel.cursor(7, 6)}")) == "422 unknown_version"
     expect hotel.fetch("cursor=junk").status() == 400
     expect hotel.fetch("from=2027-06-02&through=2027-06-01").status() == 400
   })
@@ -145,14 +141,13 @@ test "a sales system that fetched a version which a restore lost is told to star
     lost = hotel.fetch(since(kept))
 
     restore(backup)
-    expect is_history_changed(hotel.fetch(since(lost)))
+    expect refusal(hotel.fetch(since(lost))) == "409 history_changed"
     expect hotel.set_floors(october(["double"], 1, 1), "120").int_at("version") == 6
-    expect is_history_changed(hotel.fetch(since(lost)))
+    expect refusal(hotel.fetch(since(lost))) == "409 history_changed"
 
     caught_up = hotel.fetch(since(kept))
     expect lines(caught_up).size == 4 and lines(caught_up).all(line => line.ends_with(" 120.00"))
-    kill()
-    start([])
+    restart()
     expect lines(hotel.fetch(since(caught_up))).is_empty()
   })
 }
@@ -171,7 +166,7 @@ test "a lost version is told from one by the same author in the same millisecond
     }
 
     expect times[0] == times[1]
-    expect is_history_changed(hotel.fetch(since(pages[0])))
+    expect refusal(hotel.fetch(since(pages[0]))) == "409 history_changed"
   })
 }
 
@@ -179,7 +174,7 @@ test "a mark is good for just its own version of its own hotel, even an empty on
   with_server(() => {
     (hotel, rival) = (staffed_hotel(), staffed_hotel("rival"))
     empty = hotel.fetch()
-    expect is_history_changed(rival.fetch(since(empty)))
+    expect refusal(rival.fetch(since(empty))) == "409 history_changed"
 
     _ = hotel.regional.put("{hotel.path}/rooms/twin", `{}`)
     later = hotel.fetch(since(empty))
@@ -189,7 +184,7 @@ test "a mark is good for just its own version of its own hotel, even an empty on
       "mark={later.text_at("mark")}",
       "since=1&mark=junk",
     ] {
-      expect is_history_changed(hotel.fetch(query))
+      expect refusal(hotel.fetch(query)) == "409 history_changed"
     }
   })
 }
@@ -204,7 +199,7 @@ test "a fetch of a version that a restore lost can't go on to its next page" wit
 
     restore(backup)
     expect hotel.paint(hotel.ann, "years", 5, years, `{"set":200}`).int_at("version") == 6
-    expect is_history_changed(hotel.fetch(next_page))
+    expect refusal(hotel.fetch(next_page)) == "409 history_changed"
   })
 }
 

@@ -1,7 +1,7 @@
-import server/scenarios { kill, start }
+import server/scenarios
 import ./scenes {
   TestHotel, all_at, bargain_hotel, hire, june, log_in_admin, no_nights, object, october, parts,
-  priced_hotel, refusal, small_hotel, with_server,
+  priced_hotel, refusal, restart, small_hotel, with_server,
 }
 
 test "a regional manager sets and removes floors" with scenarios {
@@ -23,7 +23,7 @@ test "a floor needs a regional manager, a known room and an amount" with scenari
     (path, twin) = ("{hotel.path}/floors", june(["twin"], 1, 2))
     expect hotel.ann.post(path, object("'cells':{twin},'amount':null")).status() == 403
     expect hotel.regional.post(path, object("'cells':{twin}")).status() == 400
-    expect hotel.set_floors(june(["loft"], 1, 2), "90").text_at("error") == "unknown_room"
+    expect refusal(hotel.set_floors(june(["loft"], 1, 2), "90")) == "422 unknown_room"
   })
 }
 
@@ -43,11 +43,10 @@ test "a floor that's retried with its key doesn't undo a later one, even after a
     (keyed, twin) = (hotel.with_key("low-floor"), june(["twin"], 1, 2))
     first = keyed.set_floors(twin, "90")
     _ = hotel.set_floors(twin, "120")
-    kill()
-    start([])
+    restart()
     retry = keyed.set_floors(twin, "90")
     expect first.status() == 200 and retry.status() == 200 and retry.body == first.body
-    expect keyed.set_floors(twin, "95").text_at("error") == "key_reused"
+    expect refusal(keyed.set_floors(twin, "95")) == "409 key_reused"
 
     why = hotel.explain("2027-06-01", "twin", "flex")
     expect why.json_at("breakdown.price") == "120.00" and why.int_at("version") == 8
@@ -62,7 +61,7 @@ test "a manager who is demoted or dismissed isn't sent a stored reply" with scen
     keyed = TestHotel { ..hotel, regional: sam }.with_key("floor")
     expect keyed.set_floors(june(["twin"], 1, 2), "90").status() == 200
     _ = admin.call(method, "{keyed.path}/staff/{id}", body)
-    expect keyed.set_floors(june(["twin"], 1, 2), "90").text_at("error") == "already_done"
+    expect refusal(keyed.set_floors(june(["twin"], 1, 2), "90")) == "409 already_done"
   })
 }
 

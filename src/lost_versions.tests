@@ -1,9 +1,9 @@
 // A manager looks at a hotel, and later writes against what they saw. Before and after they look,
 // it's painted, restarted, and restored from its last few backups, including those of a history
 // that another restore has lost.
-import server/scenarios { Reply, kill, start }
+import server/scenarios { Reply }
 import ./scenes {
-  Backup, TestHotel, back_up, in_october, object, october, refusal, restore, small_hotel,
+  Backup, TestHotel, back_up, in_october, object, october, refusal, restart, restore, small_hotel,
   with_server,
 }
 
@@ -49,10 +49,7 @@ fn World.take_step(edit self, step: Step) {
       restore(backup)
       @history = history
     }
-    :restart => {
-      kill()
-      start([])
-    }
+    :restart => restart()
   }
 }
 

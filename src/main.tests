@@ -1,10 +1,10 @@
 // Tests of the whole server, on a simulated network, disk and clock.
 import json { Json }
 import time { Date }
-import server/scenarios { Reply, kill, start }
+import server/scenarios { Reply }
 import ./model { Fates, Model, Place, Sold, Step, Verdict, last_day }
 import ./scenes {
-  Definition, TestHotel, furnished_hotel, in_june, june, object, refusal, with_server,
+  Definition, TestHotel, furnished_hotel, in_june, june, object, refusal, restart, with_server,
 }
 
 type Day = Int where 1 <= it <= last_day
@@ -164,8 +164,8 @@ fn Pair.undo(edit self, target: Edit, base: Int, block: Block?) {
   new = Edit { id: "edit{@sent.size}", base, block: block else target.block, change }
   reply = if block is none { @hotel.undo(@hotel.ann, new.id, base, target.id) } else { @send(new) }
   match @model.undo(new.id, base, new.block.places(), target.id) {
-    :unknown_edit => expect reply.status() == 422 and reply.text_at("error") == "unknown_edit"
-    :nothing_to_undo => expect reply.status() == 409 and reply.text_at("error") == "nothing_to_undo"
+    :unknown_edit => expect refusal(reply) == "422 unknown_edit"
+    :nothing_to_undo => expect refusal(reply) == "409 nothing_to_undo"
     :undone(fates) => @compare_receipt(new, reply, fates)
   }
 }
@@ -186,8 +186,8 @@ fn Pair.settle(edit self, id: Str, base: Int, block: Block?, verdict: Verdict) {
   reply = @hotel.settle(id, base, decision_for(verdict), cells)
   match @model.settle(id, base, block.map(named => named.places()), verdict) {
     :no_collision => expect reply.status() == 404
-    :not_held => expect reply.status() == 409 and reply.text_at("error") == "not_held"
-    :stale => expect reply.status() == 409 and reply.text_at("error") == "stale"
+    :not_held => expect refusal(reply) == "409 not_held"
+    :stale => expect refusal(reply) == "409 stale"
     :settled(places) => {
       expect reply.status() == 200
       outcome = json.decode<Settled>(reply.body)
@@ -255,10 +255,7 @@ fn Pair.act(edit self, action: Action) {
       retry = @send(earlier)
       expect retry.status() == 200 and retry.body == first_reply
     }
-    :crash => {
-      kill()
-      start([])
-    }
+    :crash => restart()
   }
 
   @past[@model.version()] = @model

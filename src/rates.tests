@@ -1,5 +1,5 @@
 import server/scenarios
-import ./scenes { furnished_hotel, object, with_server }
+import ./scenes { furnished_hotel, object, refusal, with_server }
 
 test "a regional manager defines rooms and plans" with scenarios {
   with_server(() => {
@@ -20,10 +20,10 @@ test "a room derives only from a painted one, so there's never a cycle" with sce
   with_server(() => {
     hotel = furnished_hotel()
     (rita, rooms) = (hotel.regional, "{hotel.path}/rooms")
-    expect rita.put("{rooms}/loft", `{"base":"loft"}`).text_at("error") == "unknown_room"
-    expect rita.put("{rooms}/loft", `{"base":"suite"}`).text_at("error") == "derived_room"
-    expect rita.put("{rooms}/double", `{"base":"twin"}`).text_at("error") == "room_kind"
-    expect rita.put("{rooms}/suite", `{}`).text_at("error") == "room_kind"
+    expect refusal(rita.put("{rooms}/loft", `{"base":"loft"}`)) == "422 unknown_room"
+    expect refusal(rita.put("{rooms}/loft", `{"base":"suite"}`)) == "422 derived_room"
+    expect refusal(rita.put("{rooms}/double", `{"base":"twin"}`)) == "409 room_kind"
+    expect refusal(rita.put("{rooms}/suite", `{}`)) == "409 room_kind"
     expect rita.put("{rooms}/loft", `{"supplement":5}`).status() == 400
   })
 }

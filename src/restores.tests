@@ -1,9 +1,10 @@
 // A sales system fetches a page at a time, while the hotel is changed, restarted, and restored from
 // its last few backups, including those of a history that another restore has lost.
 import json { Json }
-import server/scenarios { kill, start }
+import server/scenarios
 import ./scenes {
-  Backup, TestHotel, back_up, cells_between, hotel_with, restore, since, with_server,
+  Backup, TestHotel, back_up, cells_between, hotel_with, refusal, restart, restore, since,
+  with_server,
 }
 
 // The changes to these two come on different pages.
@@ -59,10 +60,7 @@ fn World.take_step(edit self, step: Step) {
       @history = history
       return
     }
-    :restart => {
-      kill()
-      return start([])
-    }
+    :restart => return restart()
   }
 
   @history.push(Snapshot { id: @backups.size, prices })
@@ -79,7 +77,7 @@ fn start_again(hotel: TestHotel, latest: Snapshot) -> Sales {
 fn World.fetch_page(edit self) {
   reply = @hotel.fetch(@sales.query)
   (some(_), some(target)) = (@find(@sales.from), @find(@sales.to else @latest().id)) else {
-    expect reply.status() == 409 and reply.text_at("error") == "history_changed"
+    expect refusal(reply) == "409 history_changed"
     @sales = start_again(@hotel, @latest())
     return
   }

@@ -17,6 +17,11 @@ pub fn restore(backup: Backup) {
   start([])
 }
 
+pub fn restart() {
+  kill()
+  start([])
+}
+
 pub fn log_in_as(name: Str, password: Str = "a long password") -> Reply {
   anonymous().post("/login", "name={name}&password={password.percent_encode()}", :form)
 }

@@ -1,7 +1,9 @@
 // Undoing an edit, through the routes. Each write is of the double, in October 2027.
 import tasks
-import server/scenarios { Reply, kill, start }
-import ./scenes { TestHotel, in_october, object, october, slipped_hotel, with_server }
+import server/scenarios { Reply }
+import ./scenes {
+  TestHotel, in_october, object, october, refusal, restart, slipped_hotel, with_server,
+}
 
 // A cell's amounts, each after the version that wrote it.
 fn history(hotel: TestHotel, day: Int) -> List<Text> {
@@ -45,8 +47,7 @@ test "an undo gives each cell what it had, and takes a new night off sale" with 
     then = hotel.explain("2027-10-05", "double", "flex", version: 7)
     expect then.json_at("breakdown.price") == "12.00"
 
-    kill()
-    start([])
+    restart()
     retry = hotel.undo(hotel.bo, "u1", 7, "slip")
     expect retry.status() == 200 and retry.body == first.body
   })
@@ -111,27 +112,20 @@ test "an undo that's refused changes nothing, and leaves its id free" with scena
     hotel = slipped_hotel()
     (bo, undo) = (hotel.bo, `{"undo":"slip"}`)
     refusals = [
-      (hotel.undo(bo, "u1", 7, "nope"), 422, "unknown_edit"),
-      (hotel.undo(bo, "u1", 7, "u1"), 422, "unknown_edit"),
-      (hotel.undo(bo, "u1", 6, "slip"), 422, "unknown_edit"),
-      (hotel.paint(bo, "u1", 6, october(["double"], 1, 5), undo), 422, "unknown_edit"),
-      (hotel.undo(bo, "u1", 8, "nope"), 422, "unknown_version"),
-      (hotel.undo(bo, "slip", 8, "nope"), 409, "id_reused"),
-      (hotel.paint(bo, "u1", 7, october(["double"], 6, 9), undo), 409, "nothing_to_undo"),
-      (hotel.paint(bo, "u1", 7, october(["twin"], 1, 1), undo), 409, "nothing_to_undo"),
-      (hotel.paint(bo, "u1", 7, october(["suite"], 1, 1), undo), 422, "derived_room"),
-      (hotel.paint(bo, "u1", 7, october(["loft"], 1, 1), undo), 422, "unknown_room"),
-      (
-        bo.put("{hotel.path}/edits/u1", `{"base_version":7,"change":{"set":9}}`),
-        400,
-        "bad_request",
-      ),
+      (hotel.undo(bo, "u1", 7, "nope"), "422 unknown_edit"),
+      (hotel.undo(bo, "u1", 7, "u1"), "422 unknown_edit"),
+      (hotel.undo(bo, "u1", 6, "slip"), "422 unknown_edit"),
+      (hotel.paint(bo, "u1", 6, october(["double"], 1, 5), undo), "422 unknown_edit"),
+      (hotel.undo(bo, "u1", 8, "nope"), "422 unknown_version"),
+      (hotel.undo(bo, "slip", 8, "nope"), "409 id_reused"),
+      (hotel.paint(bo, "u1", 7, october(["double"], 6, 9), undo), "409 nothing_to_undo"),
+      (hotel.paint(bo, "u1", 7, october(["twin"], 1, 1), undo), "409 nothing_to_undo"),
+      (hotel.paint(bo, "u1", 7, october(["suite"], 1, 1), undo), "422 derived_room"),
+      (hotel.paint(bo, "u1", 7, october(["loft"], 1, 1), undo), "422 unknown_room"),
+      (bo.put("{hotel.path}/edits/u1", `{"base_version":7,"change":{"set":9}}`), "400 bad_request"),
     ]
 
-    for (reply, status, code) in refusals {
-      expect reply.status() == status and reply.text_at("error") == code
-    }
-
+    for (reply, expected) in refusals { expect refusal(reply) == expected }
     expect hotel.undo(bo, "u1", 7, "slip").int_at("version") == 8
   })
 }
@@ -144,7 +138,7 @@ test "an undo covers the held cells that were accepted, and no others" with scen
     _ = hotel.settle("wide", 9, `{"set":180}`, october(["double"], 3, 3))
     _ = hotel.settle("wide", 10, `"keep"`, october(["double"], 4, 4))
     refused = hotel.paint(hotel.bo, "u1", 11, october(["double"], 3, 5), `{"undo":"wide"}`)
-    expect refused.status() == 409 and refused.text_at("error") == "nothing_to_undo"
+    expect refusal(refused) == "409 nothing_to_undo"
 
     receipt = hotel.undo(hotel.bo, "u1", 11, "wide")
     expect receipt.int_at("version") == 12 and receipt.json_at("held") == "[]"
@@ -179,7 +173,7 @@ test "an emptying collides, even with an edit that saw the cell empty" with scen
     expect shown.json_at("cells.0.current") == `{"amount":null,"version":8}`
     expect shown.json_at("cells.0.proposed") == "99.00"
 
-    expect hotel.settle("late", 7, `"keep"`).text_at("error") == "stale"
+    expect refusal(hotel.settle("late", 7, `"keep"`)) == "409 stale"
     expect hotel.settle("late", 9, `"keep"`).int_at("version") == 10
     expect hotel.changes_since(8).is_empty()
     raise = hotel.paint(hotel.ann, "raise", 10, fifth, `{"percent":10}`)

@@ -53,7 +53,7 @@ test "an old version's mark lasts until a restore loses that version" with scena
   with_upgraded_server(() => {
     query = since(open_hotel(floor_90).fetch())
     expect open_hotel(floor_90).fetch(query).int_at("prices.size") == 0
-    expect open_hotel(floor_120).fetch(query).text_at("error") == "history_changed"
+    expect refusal(open_hotel(floor_120).fetch(query)) == "409 history_changed"
   })
 }
 
@@ -62,7 +62,7 @@ test "a fetch goes on across the upgrade, but not to a version that came after i
     hotel = open_hotel(floor_90)
     expect hotel.set_floors(october(["double"], 1, 1), "120").int_at("version") == 7
     expect hotel.fetch("cursor=0_6_2027-10-01_9999-12-31").json_at("prices.0.price") == "90.00"
-    expect hotel.fetch("cursor=0_7_2027-10-01_9999-12-31").text_at("error") == "history_changed"
+    expect refusal(hotel.fetch("cursor=0_7_2027-10-01_9999-12-31")) == "409 history_changed"
   })
 }
 
