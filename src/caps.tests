@@ -6,9 +6,8 @@ import ./scenes { TestHotel, hotel_with, october, parts, restart, with_server }
 fn festival_hotel() -> TestHotel {
   hotel = hotel_with([:double, :suite, :flex, :corp])
   _ = hotel.paint(hotel.ann, "open", 4, october(["double"], 1, 3), `{"set":120}`)
-  expect hotel.paint(hotel.ann, "fair", 5, october(["double"], 2, 2), `{"set":300}`)
-      .int_at("version")
-    == 6
+  fair = hotel.paint(hotel.ann, "fair", 5, october(["double"], 2, 2), `{"set":300}`)
+  expect fair.int_at("version") == 6
   hotel
 }
 

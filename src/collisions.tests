@@ -242,9 +242,8 @@ test "a settlement against a version that a restore has lost is refused" with sc
     misled = hotel.having_read(hotel.regional.get(path))
     restore(backup)
 
-    expect hotel.paint(hotel.bo, "gala", 4, october(["double"], 1, 1), `{"set":500}`)
-        .int_at("version")
-      == 5
+    gala = hotel.paint(hotel.bo, "gala", 4, october(["double"], 1, 1), `{"set":500}`)
+    expect gala.int_at("version") == 5
     for decision in [`"accept"`, `"keep"`, `{"set":330}`] {
       reply = misled.settle("late", 5, decision)
       expect hotel.price("2027-10-01", "double", "flex") == "500.00"

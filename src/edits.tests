@@ -133,9 +133,8 @@ test "an edit against a version that a restore has lost is refused" with scenari
     restore(backup)
     expect refusal(raise_october_1(misled)) == "409 history_changed"
 
-    expect hotel.paint(hotel.bo, "gala", 3, october(["double"], 1, 1), `{"set":500}`)
-        .int_at("version")
-      == 4
+    gala = hotel.paint(hotel.bo, "gala", 3, october(["double"], 1, 1), `{"set":500}`)
+    expect gala.int_at("version") == 4
     expect refusal(raise_october_1(misled)) == "409 history_changed"
     expect refusal(misled.undo(hotel.ann, "oops", 4, "gala")) == "409 history_changed"
     expect hotel.price("2027-10-01", "double", "flex") == "500.00" and hotel.version() == 4
