@@ -3,9 +3,10 @@
 // that another restore has lost.
 import server/scenarios { Reply }
 import ./scenes {
-  Backup, TestHotel, back_up, in_october, object, october, refusal, restart, restore, small_hotel,
+  TestHotel, back_up, in_october, object, october, refusal, restart, restore, small_hotel,
   with_server,
 }
+import ./timeline { Timeline }
 
 type Day = Int where 1 <= it <= 3
 type Few = Int where 0 <= it <= 2
@@ -31,24 +32,15 @@ fn Write.send(self, hotel: TestHotel, base: Int) -> Reply {
   }
 }
 
-// `history` has an id for each version. No two have the same, even if they have the same number.
-data World { hotel: TestHotel, history: List<Int>, backups: List<(Backup, List<Int>)> }
-
-fn World.take_step(edit self, step: Step) {
+fn take_step(step: Step, hotel: TestHotel, edit timeline: Timeline) {
   match step {
     :paint(day, level) => {
-      (base, change) = (@hotel.version(), object("'set':{500 + level}"))
-      expect @hotel.paint(@hotel.bo, "edit{base}", base, october(["double"], day, day), change)
-          .status()
-        == 201
-      @history.push(@backups.size)
-      @backups.push((back_up(), @history))
+      (base, cells) = (hotel.version(), october(["double"], day, day))
+      change = object("'set':{500 + level}")
+      expect hotel.paint(hotel.bo, "edit{base}", base, cells, change).status() == 201
+      timeline.record_version()
     }
-    :restore(age) => {
-      (backup, history) = @backups[max(@backups.size - 1 - age, 0)]
-      restore(backup)
-      @history = history
-    }
+    :restore(age) => timeline.restore(age)
     :restart => restart()
   }
 }
@@ -61,18 +53,18 @@ fn play(earlier: [Step], view: View, later: [Step], write: Write) {
   with_server(() => {
     hotel = small_hotel()
     _ = hotel.paint(hotel.ann, "late", 2, october(["double"], 1, 2), `{"set":120}`)
-    var world = World { hotel, history: [0], backups: [(back_up(), [0])] }
-    for step in earlier { world.take_step(step) }
+    var timeline = Timeline()
+    for step in earlier { take_step(step, hotel, edit timeline) }
 
     shown = hotel.regional.get("{hotel.path}/{view.path}")
-    (base, seen_history, seen_prices) = (shown.int_at("version"), copy world.history, prices(hotel))
-    for step in later { world.take_step(step) }
+    (base, seen, seen_prices) = (shown.int_at("version"), timeline.latest(), prices(hotel))
+    for step in later { take_step(step, hotel, edit timeline) }
 
     (backup, version, before) = (back_up(), hotel.version(), prices(hotel))
     reply = write.send(hotel.having_read(shown), base)
     for i, price in prices(hotel) { expect price == before[i] or before[i] == seen_prices[i] }
 
-    if world.history.first_items(seen_history.size) == seen_history {
+    if timeline.has(seen) {
       restore(backup)
       unmarked = write.send(hotel, base)
       expect reply.status() == unmarked.status() and reply.body == unmarked.body

@@ -3,9 +3,9 @@
 import json { Json }
 import server/scenarios
 import ./scenes {
-  Backup, TestHotel, back_up, cells_between, hotel_with, refusal, restart, restore, since,
-  with_server,
+  TestHotel, cells_between, hotel_with, refusal, restart, restore, since, with_server,
 }
+import ./timeline { Timeline }
 
 // The changes to these two come on different pages.
 const first_night = "2027-01-01"
@@ -17,9 +17,7 @@ type Step = set_floor(is_first: Bool, level: Few) | put_plan | restore(age: Few)
 // Each step is followed by a few pages.
 type Steps = List<(Step, Few)> where it.size <= 10
 
-// One version of the hotel. No two have the same `id`, even if they have the same number and
-// prices.
-data Snapshot { id: Int, prices: Map<Text, Int> }
+type Prices = Map<Text, Int>  // by night
 
 type Usd = Decimal(2)
 data Price { night: Text, price: Usd }
@@ -27,7 +25,7 @@ data Page is Json { version: Int, prices: List<Price>, next: Text? }
 
 data Sales {
   query: Text,
-  prices: Map<Text, Int>,
+  prices: Prices,
   // The ids of the version that it has, and of the one that it's partway to.
   from: Int,
   to: Int? = none,
@@ -35,17 +33,13 @@ data Sales {
 
 data World {
   hotel: TestHotel,
-  history: List<Snapshot>,
-  backups: List<(Backup, List<Snapshot>)>,
+  timeline: Timeline,
+  prices: List<Prices>,  // by the id of their version
   sales: Sales,
 }
 
-fn World.latest(self) -> Snapshot { @history.last() else panic("the history is never empty") }
-
-fn World.find(self, id: Int) -> Snapshot? { @history.first_where(each => each.id == id) }
-
 fn World.take_step(edit self, step: Step) {
-  var prices = @latest().prices
+  var prices = copy @prices[@timeline.latest()]
   match step {
     :set_floor(is_first, level) => {
       night = if is_first { first_night } else { last_night }
@@ -54,46 +48,43 @@ fn World.take_step(edit self, step: Step) {
       expect @hotel.set_floors(cells, "{100 + level}").status() == 200
     }
     :put_plan => expect @hotel.define(:flex).status() == 200
-    :restore(age) => {
-      (backup, history) = @backups[max(@backups.size - 1 - age, 0)]
-      restore(backup)
-      @history = history
-      return
-    }
+    :restore(age) => return @timeline.restore(age)
     :restart => return restart()
   }
 
-  @history.push(Snapshot { id: @backups.size, prices })
-  @backups.push((back_up(), @history))
+  @timeline.record_version()
+  @prices.push(prices)
 }
 
-// A sales system that's up to date. To save time, it takes its prices from `latest`, and fetches
-// just one night, for its next query.
-fn start_again(hotel: TestHotel, latest: Snapshot) -> Sales {
-  page = hotel.fetch("through={first_night}")
-  Sales { query: since(page), prices: latest.prices, from: latest.id }
+// A sales system that's up to date. To save time, it's given the latest version's prices, and
+// fetches just one night, for its next query.
+fn start_again(hotel: TestHotel, latest: Int, prices: Prices) -> Sales {
+  Sales { query: since(hotel.fetch("through={first_night}")), prices, from: latest }
 }
 
 fn World.fetch_page(edit self) {
   reply = @hotel.fetch(@sales.query)
-  (some(_), some(target)) = (@find(@sales.from), @find(@sales.to else @latest().id)) else {
+  latest = @timeline.latest()
+  target = @sales.to else latest
+  if not @timeline.has(@sales.from) or not @timeline.has(target) {
     expect refusal(reply) == "409 history_changed"
-    @sales = start_again(@hotel, @latest())
+    @sales = start_again(@hotel, latest, @prices[latest])
     return
   }
 
+  wanted = @prices[target]
   expect reply.status() == 200
   page = json.decode<Page>(reply.body)
   for Price { night, price } in page.prices {
-    expect price.units != @sales.prices[night] * 100 and price.units == target.prices[night] * 100
-    @sales.prices[night] = target.prices[night]
+    expect price.units != @sales.prices[night] * 100 and price.units == wanted[night] * 100
+    @sales.prices[night] = wanted[night]
   }
 
   if page.next is some(cursor) {
-    @sales = Sales { ..@sales, query: "cursor={cursor}", to: target.id }
+    @sales = Sales { ..@sales, query: "cursor={cursor}", to: target }
   } else {
-    expect @sales.prices == target.prices
-    @sales = Sales { query: since(reply), prices: target.prices, from: target.id }
+    expect @sales.prices == wanted
+    @sales = Sales { query: since(reply), prices: wanted, from: target }
   }
 }
 
@@ -103,14 +94,9 @@ fn play(steps: [(Step, Few)]) {
     years = cells_between(["twin"], first_night, last_night)
     expect hotel.paint(hotel.ann, "years", 2, years, `{"set":100}`).status() == 201
 
-    opening = Snapshot { id: 0, prices: Map.of_pairs([(first_night, 100), (last_night, 100)]) }
-    var world = World {
-      hotel,
-      history: [opening],
-      backups: [(back_up(), [opening])],
-      sales: start_again(hotel, opening),
-    }
-
+    opening: Prices = Map.of_pairs([(first_night, 100), (last_night, 100)])
+    sales = start_again(hotel, 0, opening)
+    var world = World { hotel, timeline: Timeline(), prices: [opening], sales }
     for (step, pages) in steps {
       world.take_step(step)
       for _ in 0..pages { world.fetch_page() }
