@@ -198,6 +198,56 @@ fn Pair.settle(edit self, id: Str, base: Int, block: Block?, verdict: Verdict) {
   }
 }
 
+fn Pair.set_floors(edit self, block: Block, is_suite: Bool, level: Level) {
+  cells = if is_suite { block.cells_in(["suite"]) } else { block.cells() }
+  reply = @hotel.set_floors(cells, level.amount)
+  if block.places().is_empty() {
+    expect refusal(reply) == "422 no_nights"
+    return
+  }
+
+  expect reply.status() == 200
+  for (room, day) in block.places() {
+    place: Place = (if is_suite { "suite" } else { room }, day)
+    @model.floors[place] = level.cents
+  }
+
+  @model.next_version([])
+}
+
+fn Pair.redefine_suite(edit self, follows_twin: Bool, supplement: Int, inherits: Bool?) {
+  @model.suite_base = if follows_twin { "twin" } else { "double" }
+  @model.supplement = supplement * 100
+  @model.suite_inherits = inherits else true
+  setting = inherits.map(given => ",'inherits_floor':{given}") else ""
+  room = object("'base':'{@model.suite_base}','supplement':{supplement}{setting}")
+  expect @hotel.regional.put("{@hotel.path}/rooms/suite", room).status() == 200
+  @model.next_version([])
+}
+
+fn Pair.toggle_saver(edit self) {
+  path = "{@hotel.path}/plans/saver"
+  reply = if @model.has_saver { @hotel.regional.delete(path) } else { @hotel.define(:saver) }
+  expect reply.status() == 200
+  @model.has_saver = not @model.has_saver
+  @model.caps["saver"] = none
+  @model.next_version([])
+}
+
+fn Pair.cap(edit self, plan: Definition, level: Level) {
+  expect @hotel.define(plan, cap: level.amount).status() == 200
+  if plan is :saver { @model.has_saver = true }
+  @model.caps[plan.name] = if level is :removed { none } else { level.cents }
+  @model.next_version([])
+}
+
+fn Pair.retry_edits(self) {
+  for (earlier, first_reply) in @sent {
+    retry = @send(earlier)
+    expect retry.status() == 200 and retry.body == first_reply
+  }
+}
+
 fn Pair.act(edit self, action: Action) {
   match action {
     :paint(behind, block, step) => @paint(@model.version() - behind, block, step)
@@ -208,53 +258,16 @@ fn Pair.act(edit self, action: Action) {
     :settle(number, behind, block, verdict) => {
       @settle(@collided[number % @collided.size], @model.version() - behind, block, verdict)
     }
-    :floor(block, is_suite, level) => {
-      cells = if is_suite { block.cells_in(["suite"]) } else { block.cells() }
-      reply = @hotel.set_floors(cells, level.amount)
-      if block.places().is_empty() {
-        expect refusal(reply) == "422 no_nights"
-        return
-      }
-
-      expect reply.status() == 200
-      for (room, day) in block.places() {
-        place: Place = (if is_suite { "suite" } else { room }, day)
-        @model.floors[place] = level.cents
-      }
-
-      @model.next_version([])
+    :floor(block, is_suite, level) => @set_floors(block, is_suite, level)
+    :redefine_suite(follows_twin, supplement, inherits) => {
+      @redefine_suite(follows_twin, supplement, inherits)
     }
-    :redefine_suite(follows_twin, whole, inherits) => {
-      @model.suite_base = if follows_twin { "twin" } else { "double" }
-      @model.supplement = whole * 100
-      @model.suite_inherits = inherits else true
-      setting = inherits.map(given => ",'inherits_floor':{given}") else ""
-      room = object("'base':'{@model.suite_base}','supplement':{whole}{setting}")
-      expect @hotel.regional.put("{@hotel.path}/rooms/suite", room).status() == 200
-      @model.next_version([])
-    }
-    :toggle_saver => {
-      path = "{@hotel.path}/plans/saver"
-      reply = if @model.has_saver { @hotel.regional.delete(path) } else { @hotel.define(:saver) }
-      expect reply.status() == 200
-      @model.has_saver = not @model.has_saver
-      @model.caps["saver"] = none
-      @model.next_version([])
-    }
-    :cap(is_saver, level) => {
-      plan: Definition = if is_saver { :saver } else { :flex }
-      expect @hotel.define(plan, cap: level.amount).status() == 200
-      if is_saver { @model.has_saver = true }
-      @model.caps[plan.name] = if level is :removed { none } else { level.cents }
-      @model.next_version([])
-    }
+    :toggle_saver => @toggle_saver()
+    :cap(is_saver, level) => @cap(if is_saver { :saver } else { :flex }, level)
     :look_back(behind, day) => if @past.get(@model.version() - behind) is some(then) {
       compare_explanations(@hotel, then, day)
     }
-    :retry_edits => for (earlier, first_reply) in @sent {
-      retry = @send(earlier)
-      expect retry.status() == 200 and retry.body == first_reply
-    }
+    :retry_edits => @retry_edits()
     :crash => restart()
   }
 
