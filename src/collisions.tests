@@ -1,8 +1,8 @@
 import tasks
 import server/scenarios { Reply }
 import ./scenes {
-  TestHotel, back_up, disputed_hotel, in_june, june, october, priced_hotel, refusal, restart,
-  restore, small_hotel, with_server,
+  TestHotel, back_up, disputed_hotel, in_june, in_october, june, october, priced_hotel, refusal,
+  restart, restore, small_hotel, with_server,
 }
 
 test "a collision is listed as a range, and shown night by night" with scenarios {
@@ -254,5 +254,71 @@ test "a settlement against a version that a restore has lost is refused" with sc
     expect shown.text_at("cells.0.night") == "2027-10-01"
     expect hotel.having_read(shown).settle("late", 5, `"accept"`).int_at("version") == 6
     expect hotel.price("2027-10-01", "double", "flex") == "120.00"
+  })
+}
+
+// A hotel at version 4, where "late" is held on all that it names, October 1 and 2.
+fn hotel_with_late_edit() -> TestHotel {
+  (hotel, cells) = (small_hotel(), october(["double"], 1, 2))
+  late = hotel.paint(hotel.ann, "late", 2, cells, `{"set":120}`)
+  expect late.int_at("version") == 4
+  expect late.json_at("held") == "[{cells}]" and late.json_at("applied") == "[]"
+  hotel
+}
+
+test "an edit that's wholly held has nothing to undo, and stays listed" with scenarios {
+  with_server(() => {
+    hotel = hotel_with_late_edit()
+    expect refusal(hotel.undo(hotel.ann, "oops", 4, "late")) == "409 nothing_to_undo"
+    expect hotel.version() == 4
+    for path in ["collisions", "collisions/late"] {
+      shown = hotel.ann.get("{hotel.path}/{path}")
+      expect shown.status() == 200 and not shown.contains("undone_by")
+    }
+
+    expect ids_in(hotel.ann.get("{hotel.path}/collisions?cursor=junk")) == ["late"]
+  })
+}
+
+test "a settlement ignores the cells that aren't held, even in an unknown room" with scenarios {
+  with_server(() => {
+    hotel = hotel_with_late_edit()
+    expect refusal(hotel.settle("late", 4, `"accept"`, october(["loft"], 1, 1))) == "409 not_held"
+
+    reply = hotel.settle("late", 4, `"accept"`, october(["loft", "double"], 2, 3))
+    expect reply.status() == 200 and reply.int_at("version") == 5
+    expect reply.json_at("settled") == "[{october(["double"], 2, 2)}]"
+    expect reply.json_at("held") == "[{october(["double"], 1, 1)}]"
+    expect [1, 2, 3].map(day => hotel.price(in_october(day), "double", "flex") else "unsold")
+      == ["100.00", "120.00", "100.00"]
+  })
+}
+
+test "a settlement's key covers its mark, and a settled collision is gone whatever the mark"
+    with scenarios {
+  with_server(() => {
+    hotel = hotel_with_late_edit()
+    marked = hotel.having_read(hotel.regional.get("{hotel.path}/collisions/late"))
+    first = marked.with_key("once").settle("late", 4, `"accept"`)
+    expect first.status() == 200 and first.int_at("version") == 5
+    retry = marked.with_key("once").settle("late", 4, `"accept"`)
+    expect retry.status() == 200 and retry.body == first.body
+
+    expect refusal(hotel.with_key("once").settle("late", 4, `"accept"`)) == "409 key_reused"
+    misled = TestHotel { ..hotel, mark: `"nonsense"` }
+    expect misled.settle("late", 4, `"accept"`).status() == 404
+  })
+}
+
+test "an accept from before an undo is stale even if it names no held cell" with scenarios {
+  with_server(() => {
+    hotel = small_hotel()
+    slip = hotel.paint(hotel.ann, "slip", 2, october(["double"], 3, 4), `{"set":12}`)
+    expect slip.int_at("version") == 4 and slip.json_at("held") == "[{october(["double"], 3, 3)}]"
+    expect hotel.undo(hotel.ann, "oops", 4, "slip").int_at("version") == 5
+
+    ninth = october(["double"], 9, 9)
+    expect refusal(hotel.settle("slip", 4, `"accept"`, ninth)) == "409 stale"
+    expect refusal(hotel.settle("slip", 5, `"accept"`, ninth)) == "409 not_held"
   })
 }

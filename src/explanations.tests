@@ -1,5 +1,7 @@
 import server/scenarios
-import ./scenes { TestHotel, disputed_hotel, in_june, june, parts, priced_hotel, with_server }
+import ./scenes {
+  TestHotel, disputed_hotel, in_june, june, october, parts, priced_hotel, small_hotel, with_server,
+}
 
 test "a price is explained from the first edit to the floor" with scenarios {
   with_server(() => {
@@ -47,5 +49,17 @@ test "a long history is read twenty entries at a time" with scenarios {
     expect latest.int_at("history.size") == 20 and latest.int_at("history.19.version") == 7
     older = hotel.explain("2027-06-01", "twin", "flex", version: 6)
     expect older.text_at("history.0.edit_id") == "opening"
+  })
+}
+
+test "a discount is rounded to the cent before the plan's rounding" with scenarios {
+  with_server(() => {
+    hotel = small_hotel()
+    plan = `{"discount_percent":10,"round_to":1,"rounding":"down"}`
+    expect hotel.regional.put("{hotel.path}/plans/flex", plan).int_at("version") == 4
+    odd = hotel.paint(hotel.ann, "odd", 4, october(["double"], 1, 1), `{"set":111.11}`)
+    expect odd.int_at("version") == 5
+    expect parts(hotel.explain("2027-10-01", "double", "flex"))
+      == ["111.11", "0.00", "-11.11", "0.00", "0.00", "0.00", "100.00"]
   })
 }

@@ -1,8 +1,8 @@
 import tasks
 import server/scenarios { Reply, checkpoint, move_clock }
 import ./scenes {
-  back_up, bargain_hotel, furnished_hotel, june, lines, object, october, priced_hotel, refusal,
-  restart, restore, since, small_hotel, staffed_hotel, with_server,
+  back_up, bargain_hotel, cells_between, furnished_hotel, june, lines, object, october,
+  priced_hotel, refusal, restart, restore, since, small_hotel, staffed_hotel, with_server,
 }
 
 test "a sales system gets the derived prices that moved, and not those that rounding kept"
@@ -213,5 +213,21 @@ test "a night that's new to a sales system's dates comes only with a full fetch"
     full = hotel.fetch("through=2027-10-02")
     expect full.int_at("prices.size") == 2 and full.text_at("prices.1.night") == "2027-10-02"
     expect [0, 1].all(i => full.json_at("prices.{i}.price") == "100.00")
+  })
+}
+
+test "an empty mark counts as none, and beside a cursor, since and mark are ignored"
+    with scenarios {
+  with_server(() => {
+    hotel = small_hotel()
+    unchanged = hotel.fetch("since=3&mark=")
+    expect unchanged.status() == 200 and lines(unchanged).is_empty()
+
+    years = cells_between(["double"], "2028-01-01", "2030-12-31")
+    expect hotel.paint(hotel.ann, "years", 3, years, `{"set":100}`).int_at("version") == 4
+    cursor = hotel.fetch().text_at("next")
+    second = hotel.fetch("cursor={cursor}")
+    expect lines(second).size == 99
+    expect hotel.fetch("cursor={cursor}&since=9&mark=nonsense").body == second.body
   })
 }
