@@ -1,11 +1,11 @@
 // Each hotel's rates, at every version that they've had.
 //
-// Each change gives its hotel the next version, and adds rows under that version. Those rows are
-// never edited, so the rates at any version are the latest rows that aren't newer than it.
+// Each change gives its hotel the next version, and adds rows under that version, which are never
+// edited. This file has the tables and the versions, and each part says what it has.
 //
 // The tables are private, and each key is built from a Pass, so a route can only reach a hotel to
 // which its caller was admitted.
-part ledger_rules
+part ledger_records, ledger_rates, ledger_edits, ledger_undos, ledger_rules
 
 import codec
 import error
@@ -17,79 +17,6 @@ import ./access { Pass, Role }
 import ./catalog { Catalog, Code }
 import ./grid { Change, Intent, Night, Write }
 import ./selection { Selection, Spot }
-
-// A new hotel is at version 0.
-pub type Version = Int where it >= 0
-
-// `base_version` is the version of the grid that its author was looking at.
-pub data Instruction { base_version: Version, cells: Selection, change: Change }
-pub Instruction is Json
-
-// What became of each cell that an edit selected, at the time.
-pub data Receipt {
-  version: Version,
-  applied: List<Selection>,
-  held: List<Selection>,
-  unpriced: List<Selection>,
-}
-
-pub Receipt is Json
-
-// The part of an edit that's still held back.
-pub data Collision { id: Code, version: Version, instruction: Instruction, held: List<Selection> }
-
-pub spec fn Collision.holds(self, spot: Spot) -> Bool {
-  @instruction.cells.includes(spot) and selection.any_includes(@held, spot)
-}
-
-pub fn Collision.spots(self) -> List<Spot> {
-  claim every spot: Spot { result.has(spot) == selection.any_includes(@held, spot) }
-
-  var found = List<Spot>()
-  for done, range in @held {
-    invariant every spot: Spot {
-      found.has(spot) == selection.any_includes(@held[..done], spot)
-    }
-
-    found.append(range.spots())
-  }
-
-  found
-}
-
-// With no `cells`, it covers the whole collision.
-pub data Settlement { base_version: Version, cells: Selection? = none, decision: grid.Decision }
-
-pub fn Settlement.covers(self, spot: Spot) -> Bool {
-  claim result == @includes(spot)
-
-  cells = @cells else return true
-  cells.has(spot)
-}
-
-pub spec fn Settlement.includes(self, spot: Spot) -> Bool {
-  if @cells is some(named) { named.includes(spot) } else { true }
-}
-
-// Each Code is an edit's id.
-pub type Cause =
-  | catalog
-  | paint(Code, Instruction)
-  | settlement(Code, Settlement)
-  | floors(Selection)
-
-// The cells whose nights this may have repriced, or none if it could be any night.
-pub fn Cause.reach(self) -> Selection? {
-  match self {
-    :catalog => none
-    :paint(_, instruction) => instruction.cells
-    :settlement(_, settlement) => settlement.cells
-    :floors(cells) => cells
-  }
-}
-
-// The `nonce` is random. It's none for a version that was saved before there were marks.
-pub data Event { author: Text, at: Moment, cause: Cause, nonce: Text? = none }
 
 // By hotel and edit, these find the settlements that accepted its held cells, and its undos.
 pub data EventIndexes { accepts: store.Index<(Text, Text)>, undos: store.Index<(Text, Text)> }
@@ -191,142 +118,4 @@ pub fn Ledger.event_page(
 ) -> store.Page<(Int, Event)> {
   rows = @events.all().under(pass.hotel).through((pass.hotel, newest))
   rows.reversed().page(cursor, 50, ((_, version), event) => (version, event))
-}
-
-pub fn Ledger.catalog(self, pass: Pass, version: Version) -> Catalog {
-  rows = @catalogs.all().under(pass.hotel).through((pass.hotel, version))
-  rows.reversed().limit(1).values().first() else Catalog()
-}
-
-pub fn Ledger.save_catalog(edit self, pass: Pass, take catalog: Catalog) {
-  @catalogs.insert((pass.hotel, @version(pass)), catalog)
-}
-
-pub fn Ledger.night(self, pass: Pass, date: Date, version: Version) -> Night {
-  @night_of(pass.hotel, date, version)
-}
-
-fn Ledger.night_of(self, hotel: Str, date: Date, version: Int) -> Night {
-  rows = @nights.all().under((hotel, date)).through((hotel, date, version))
-  rows.reversed().limit(1).values().first() else Night {}
-}
-
-// The first night, from `start` on, that has a row at any version.
-pub fn Ledger.first_night_from(self, pass: Pass, start: Date) -> Date? {
-  keys = @nights.all().under(pass.hotel).from((pass.hotel, start)).limit(1).keys()
-  (try keys.first()).1
-}
-
-pub fn Ledger.save_night(edit self, pass: Pass, date: Date, take night: Night) {
-  @nights.insert((pass.hotel, date, @version(pass)), night)
-}
-
-// What a loop that calls `save_night` keeps true, for the proofs of `State.rules`.
-pub spec fn Ledger.only_saved_nights_since(self, start: Ledger, pass: Pass) -> Bool {
-  @nights.has_same_origin(start.nights) and every key: (Text, Date, Int) {
-    identical(@nights.row(key), start.nights.row(key))
-      or (key.0 == pass.hotel and key.2 == start.version(pass))
-  }
-}
-
-pub fn Ledger.receipt(self, pass: Pass, id: Code) -> Receipt? { @receipts.get((pass.hotel, id)) }
-
-pub spec fn Ledger.has_receipt(self, pass: Pass, id: Code) -> Bool {
-  @receipts.row((pass.hotel, id)) is not none
-}
-
-// The instruction of the edit that has this receipt.
-pub fn Ledger.instruction(self, pass: Pass, receipt: Receipt) -> Instruction {
-  :paint(_, sent) = @event(pass, receipt.version).cause else panic("a receipt is for an edit")
-  sent
-}
-
-// The versions in which an undo's target wrote, oldest first: its own, and those that accepted its
-// held cells. There are none for any other change.
-pub fn Ledger.versions_undone_by(self, pass: Pass, change: Change) -> List<Int> {
-  :undo(target) = change else return []
-  receipt = @receipt(pass, target) else panic("an undo of an unknown edit is refused")
-  accepts = @events.all_with_key(it => it.accepts, (pass.hotel, target)).keys()
-  [receipt.version] + accepts.map(key => key.1)
-}
-
-pub data Undo { id: Code, version: Int }
-
-// The latest undo of an edit, whatever came of it.
-pub fn Ledger.latest_undo(self, pass: Pass, target: Code) -> Undo? {
-  undos = @events.all_with_key(it => it.undos, (pass.hotel, target))
-  ((_, version), event) = try undos.reversed().limit(1).to_list().first()
-  :paint(id, _) = event.cause else panic("an undo is an edit")
-  Undo { id, version }
-}
-
-// What an edit asks of one night. `versions` are the `versions_undone_by` its change.
-pub fn Ledger.intent(self, pass: Pass, sent: Instruction, versions: [Int], date: Date) -> Intent {
-  seen = @night(pass, date, sent.base_version)
-  Intent { change: sent.change, seen, undone: @writes_in(pass.hotel, date, versions) }
-}
-
-// What one edit wrote on a night, in these `versions`. It writes no cell twice, so each unbroken
-// run of its rows is compared as a whole. An edit that was accepted room by room then costs little
-// more.
-fn Ledger.writes_in(self, hotel: Str, date: Date, versions: [Int]) -> Map<Text, Write> {
-  var writes = Map<Text, Write>(), left = versions
-  while left.last() is some(last) {
-    // Walk back from `last` to a row that another change saved, or else to the empty version 0.
-    var has_run = false, before_run = 0
-    for row in @nights.all().under((hotel, date)).through((hotel, date, last)).reversed() {
-      version = row.key().2
-      left = left[..left.partition_point(own => own <= version)]
-      if left.last() != some(version) {
-        before_run = version
-        break
-      }
-
-      has_run = true
-    }
-
-    if has_run {
-      run = @night_of(hotel, date, last).writes_since(@night_of(hotel, date, before_run))
-      for room, write in run { writes[room] = write }
-    }
-
-    if before_run == 0 { break }
-  }
-
-  writes
-}
-
-pub fn Ledger.save_receipt(edit self, pass: Pass, id: Code, take receipt: Receipt) {
-  @receipts.insert((pass.hotel, id), receipt)
-}
-
-pub fn Ledger.collision(self, pass: Pass, id: Code) -> Collision? {
-  receipt = try @receipt(pass, id)
-  found = try @collisions.get((pass.hotel, receipt.version))
-  if found.id != id or found.version != receipt.version {
-    panic("a collision is kept under its edit's version")
-  }
-
-  found
-}
-
-pub spec fn Ledger.holds(self, pass: Pass, id: Code, spot: Spot) -> Bool {
-  @receipts.row((pass.hotel, id)) is some(receipt)
-    and @collisions.row((pass.hotel, receipt.version)) is some(collision)
-    and collision.holds(spot)
-}
-
-// The open collisions, oldest first.
-pub fn Ledger.collision_page(self, pass: Pass, cursor: Str) -> store.Page<Collision> {
-  @collisions.all().under(pass.hotel).page(cursor, 20, (_, collision) => collision)
-}
-
-pub fn Ledger.open_collision(edit self, pass: Pass, take collision: Collision) {
-  key: (Text, Int) = (pass.hotel, collision.version)
-  if not collision.held.is_empty() { @collisions.insert(key, collision) }
-}
-
-pub fn Ledger.save_collision(edit self, pass: Pass, take collision: Collision) {
-  key: (Text, Int) = (pass.hotel, collision.version)
-  if collision.held.is_empty() { @collisions.remove(key) } else { @collisions.put(key, collision) }
 }
