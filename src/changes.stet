@@ -6,6 +6,7 @@ import ./access
 import ./accounts
 import ./grid { Decision }
 import ./ledger { Event, Instruction, Version }
+import ./marks { AsOf }
 import ./selection { Selection }
 import ./state { database }
 
@@ -41,20 +42,16 @@ fn Entry.of(version: Int, event: Event) -> Entry {
   }
 }
 
-data ChangePage is Json { version: Int, mark: Text, changes: List<Entry>, next: Text? }
+data ChangePage is Json { as_of: AsOf, changes: List<Entry>, next: Text? }
 
 fn list(caller: SignedIn<Text>, request: Request, hotel: Str, wanted: Wanted) -> ChangePage {
-  (latest, mark, page) = database.read(request, state => {
+  (as_of, page) = database.read(request, state => {
     pass = access.admit(state, caller, hotel, :see_workings)
-    newest = state.ledger.version_or_latest(pass, wanted.version)
-    version = state.ledger.version(pass)
-    (
-      version,
-      state.ledger.mark(pass, version),
-      state.ledger.event_page(pass, newest, wanted.cursor),
-    )
+    book = state.ledger
+    newest = book.version_or_latest(pass, wanted.version)
+    (marks.as_of(book, pass, book.version(pass)), book.event_page(pass, newest, wanted.cursor))
   })
 
   changes = page.items.map(((version, event)) => Entry.of(version, event))
-  ChangePage { version: latest, mark, changes, next: page.next }
+  ChangePage { as_of, changes, next: page.next }
 }

@@ -9,6 +9,7 @@ import ./catalog { Code }
 import ./edits
 import ./grid { Cell, Decision }
 import ./ledger { Collision, Instruction, Ledger, Settlement, Version }
+import ./marks { AsOf }
 import ./money { Amount }
 import ./selection { Selection, Spot }
 import ./state { database }
@@ -32,12 +33,7 @@ data CollisionView is Json {
   undone_by: Code?,
 }
 
-data CollisionPage is Json {
-  version: Int,
-  mark: Text,
-  collisions: List<CollisionView>,
-  next: Text?,
-}
+data CollisionPage is Json { as_of: AsOf, collisions: List<CollisionView>, next: Text? }
 
 fn list(caller: SignedIn<Text>, request: Request, hotel: Str, wanted: Wanted) -> CollisionPage {
   database.read(request, state => {
@@ -49,15 +45,15 @@ fn list(caller: SignedIn<Text>, request: Request, hotel: Str, wanted: Wanted) ->
       CollisionView { id, author: event.author, at: event.at, instruction, held, undone_by }
     })
 
-    version = state.ledger.version(pass)
-    CollisionPage { version, mark: state.ledger.mark(pass, version), collisions, next: page.next }
+    as_of = marks.as_of(state.ledger, pass, state.ledger.version(pass))
+    CollisionPage { as_of, collisions, next: page.next }
   })
 }
 
 data Choice { room: Text, night: Date, current: Cell, proposed: Amount? }
 Choice is Json { writes_null = true }
 
-data Choices is Json { version: Int, mark: Text, undone_by: Code?, cells: List<Choice> }
+data Choices is Json { as_of: AsOf, undone_by: Code?, cells: List<Choice> }
 
 fn show(caller: SignedIn<Text>, request: Request, hotel: Str, id: Code) -> Choices {
   database.read(request, state => {
@@ -76,7 +72,7 @@ fn show(caller: SignedIn<Text>, request: Request, hotel: Str, id: Code) -> Choic
     }
 
     undone_by = state.ledger.latest_undo(pass, id)?.id
-    Choices { version, mark: state.ledger.mark(pass, version), undone_by, cells }
+    Choices { as_of: marks.as_of(state.ledger, pass, version), undone_by, cells }
   })
 }
 
@@ -129,11 +125,11 @@ fn settle(
 
   // Nothing is saved until the version and the mark that were sent have passed their check.
   claim before Ledger.advance {
-    Ledger.check_base(version: settlement.base_version, mark: mark) returned _
+    marks.check_base(version: settlement.base_version, mark: mark) returned _
   }
 
   collision = error.found(book.collision(pass, id))
-  book.check_base(pass, settlement.base_version, mark)
+  marks.check_base(book, pass, settlement.base_version, mark)
   if settlement.decision is :accept
       and book.latest_undo(pass, id) is some(undo)
       and undo.version > settlement.base_version {

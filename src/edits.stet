@@ -9,6 +9,7 @@ import ./access { Pass }
 import ./catalog { Code }
 import ./grid { Cell, Change, Floor }
 import ./ledger { Collision, Instruction, Ledger, Receipt, Version }
+import ./marks { AsOf }
 import ./selection { Selection, Spot }
 import ./state { database }
 
@@ -23,7 +24,7 @@ pub fn add_routes(edit router: http.Router<Text>) {
 
 data Wanted is http.Query { from: Date, through: Date, version: Version? = none }
 data NightView is Json { night: Date, cells: Map<Text, Cell>, floors: Map<Text, Floor> }
-data GridView is Json { version: Int, mark: Text, nights: List<NightView> }
+data GridView is Json { as_of: AsOf, nights: List<NightView> }
 
 fn show_grid(caller: SignedIn<Text>, request: Request, hotel: Str, wanted: Wanted) -> GridView {
   database.read(request, state => {
@@ -35,7 +36,7 @@ fn show_grid(caller: SignedIn<Text>, request: Request, hotel: Str, wanted: Wante
       NightView { night: date, cells: night.cells, floors: night.floors }
     })
 
-    GridView { version, mark: state.ledger.mark(pass, version), nights }
+    GridView { as_of: marks.as_of(state.ledger, pass, version), nights }
   })
 }
 
@@ -84,7 +85,7 @@ fn paint_once(edit book: Ledger, pass: Pass, now: Moment, id: Code, new: NewEdit
 
   // No new edit is saved until the version and the mark that were sent have passed their check.
   claim before Ledger.advance {
-    Ledger.check_base(version: new.base_version, mark: new.mark) returned _
+    marks.check_base(version: new.base_version, mark: new.mark) returned _
   }
 
   sent = new.instruction(book, pass)
@@ -97,7 +98,7 @@ fn paint_once(edit book: Ledger, pass: Pass, now: Moment, id: Code, new: NewEdit
     return http.json_of(200, receipt)
   }
 
-  book.check_base(pass, new.base_version, new.mark)
+  marks.check_base(book, pass, new.base_version, new.mark)
   instruction = sent
     else fail error.new(422, "The hotel had no such edit at base_version.", code: "unknown_edit")
 

@@ -7,6 +7,7 @@ import server/http { Request, SignedIn }
 import server/verbs { Verbs }
 import ./access { Pass }
 import ./ledger { Ledger, Version }
+import ./marks { AsOf }
 import ./money { Money }
 import ./sheet
 import ./state { database }
@@ -53,7 +54,7 @@ data Wanted is http.Query {
 data PriceView { night: Date, room: Text, plan: Text, price: Money? }
 PriceView is Json { writes_null = true }
 
-data PricePage is Json { version: Int, mark: Text, prices: List<PriceView>, next: Text? = none }
+data PricePage is Json { as_of: AsOf, prices: List<PriceView>, next: Text? = none }
 
 fn fetch(caller: SignedIn<Text>, request: Request, hotel: Str, wanted: Wanted) -> PricePage {
   database.read(request, state => {
@@ -61,10 +62,10 @@ fn fetch(caller: SignedIn<Text>, request: Request, hotel: Str, wanted: Wanted) -
     asked = if wanted.cursor is some(cursor) {
       (text, mark) = cursor.cut('.')
       resumed = error.check_field("cursor", Comparison.parse(text), "isn't from an earlier page")
-      check_history(state.ledger, pass, resumed.until, mark)
+      marks.check_cursor(state.ledger, pass, resumed.until, mark)
       resumed
     } else {
-      if wanted.mark is some(mark) { check_history(state.ledger, pass, wanted.since, mark) }
+      marks.check_since(state.ledger, pass, wanted.since, wanted.mark)
       until = state.ledger.version(pass)
       Comparison { since: wanted.since, until, from: wanted.from, through: wanted.through }
     }
@@ -73,15 +74,6 @@ fn fetch(caller: SignedIn<Text>, request: Request, hotel: Str, wanted: Wanted) -
     state.ledger.check_version(pass, max(asked.since, asked.until))
     page_of(state.ledger, pass, narrowed(state.ledger, pass, asked))
   })
-}
-
-fn check_history(book: Ledger, pass: Pass, version: Version, mark: Str?) {
-  if not book.still_has(pass, version, mark) {
-    fail error.conflict(
-      "The hotel doesn't have that version now. Replace all your prices by a full fetch.",
-      code: "history_changed",
-    )
-  }
 }
 
 // Leaves out the nights before and after all that was edited, so that a frequent poll reads little.
@@ -103,11 +95,11 @@ fn narrowed(book: Ledger, pass: Pass, asked: Comparison) -> Comparison {
 fn page_of(book: Ledger, pass: Pass, asked: Comparison) -> PricePage {
   (old_catalog, new_catalog) = (book.catalog(pass, asked.since), book.catalog(pass, asked.until))
   same_catalog = old_catalog == new_catalog
-  var page = PricePage { version: asked.until, mark: book.mark(pass, asked.until), prices: [] }
+  var page = PricePage { as_of: marks.as_of(book, pass, asked.until), prices: [] }
   var start = asked.from, nights_read = 0
   while book.first_night_from(pass, start) is some(date) and date <= asked.through {
     if page.prices.size >= page_prices or nights_read == page_nights {
-      page.next = Comparison { ..asked, from: date }.cursor(page.mark)
+      page.next = Comparison { ..asked, from: date }.cursor(page.as_of.value.mark)
       break
     }
 

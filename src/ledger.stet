@@ -10,7 +10,6 @@ part ledger_records, ledger_rates, ledger_edits, ledger_undos, ledger_rules
 import codec
 import error
 import json { Json }
-import sha256
 import time { Date }
 import server/store { OnDisk, Table }
 import ./access { Pass, Role }
@@ -60,40 +59,6 @@ pub fn Ledger.version_or_latest(self, pass: Pass, wanted: Version?) -> Version {
   version = wanted else return @version(pass)
   @check_version(pass, version)
   version
-}
-
-// After a restore from a backup, the numbers of the lost versions are used again, but their marks
-// aren't. A version is only ever kept along with all those before it, so its mark vouches for them
-// too. The author and the time tell apart those that have no nonce, and the hash hides both.
-pub fn Ledger.mark(self, pass: Pass, version: Version) -> Text {
-  var identity = "{pass.hotel} {version}"
-  if version > 0 {
-    event = @event(pass, version)
-    identity.add(" {event.author} {event.at.ms()} {event.nonce else ""}")
-  }
-
-  codec.hex(sha256.sha256(identity)[..16])
-}
-
-// Whether the hotel has the very version that `mark` came from. A client that was told of a version
-// before there were marks has none, and then the version has to be that old.
-pub fn Ledger.still_has(self, pass: Pass, version: Version, mark: Str?) -> Bool {
-  if version > @version(pass) { return false }
-  given = mark else return version == 0 or @event(pass, version).nonce is none
-  given == @mark(pass, version)
-}
-
-// Checks the version that a manager says they saw. With no mark, or an empty one, its number is
-// taken on trust.
-pub fn Ledger.check_base(self, pass: Pass, version: Version, mark: Str?) {
-  if mark is some(given) and not given.is_empty() and not @still_has(pass, version, given) {
-    fail error.conflict(
-      "The hotel doesn't have that version now. Look again.",
-      code: "history_changed",
-    )
-  }
-
-  @check_version(pass, version)
 }
 
 // Starts the hotel's next version. The rows that this change saves go under it.
