@@ -60,10 +60,10 @@ fn show(caller: SignedIn<Text>, request: Request, hotel: Str, id: Code) -> Choic
     pass = access.admit(state, caller, hotel, :see_workings)
     collision = error.found(state.ledger.collision(pass, id))
     version = state.ledger.version(pass)
-    undone = state.ledger.versions_undone_by(pass, collision.instruction.change)
+    prepared = state.ledger.prepare(pass, collision.instruction)
     var cells = List<Choice>()
     for date, rooms in rooms_by_night(collision.spots()) {
-      intent = state.ledger.intent(pass, collision.instruction, undone, date)
+      intent = prepared.intent_on(state.ledger, pass, date)
       night = state.ledger.night(pass, date, version)
       for room in rooms {
         proposed = intent.proposal(room)
@@ -141,13 +141,13 @@ fn settle(
     fail error.conflict("None of those cells is held.", code: "not_held")
   }
 
-  undone = book.versions_undone_by(pass, collision.instruction.change)
+  prepared = book.prepare(pass, collision.instruction)
   version = book.advance(pass, now, :settlement(id, settlement))
   spec start = book
   for date, rooms in rooms_by_night(chosen) {
     invariant book.only_saved_nights_since(start, pass)
 
-    intent = book.intent(pass, collision.instruction, undone, date)
+    intent = prepared.intent_on(book, pass, date)
     var night = book.night(pass, date, version)
     night.settle(intent, rooms, settlement.decision, settlement.base_version, version) catch _ {
       fail error.conflict("A cell has changed since base_version. Look again.", code: "stale")

@@ -113,7 +113,7 @@ fn paint(
   instruction: Instruction,
 ) -> Receipt {
   cells = instruction.cells
-  undone = book.versions_undone_by(pass, instruction.change)
+  prepared = book.prepare(pass, instruction)
   version = book.advance(pass, now, :paint(id, instruction))
   defined = book.catalog(pass, version)
   for room in cells.rooms { defined.check_painted(room) }
@@ -124,7 +124,7 @@ fn paint(
   for date in cells.nights() {
     invariant book.only_saved_nights_since(start, pass)
 
-    intent = book.intent(pass, instruction, undone, date)
+    intent = prepared.intent_on(book, pass, date)
     var night = book.night(pass, date, version)
     outcomes = night.merge(intent, cells.rooms, version) catch _ {
       fail error.new(422, "An amount would be outside 0.01 to 1,000,000,000.", code: "out_of_range")

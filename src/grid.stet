@@ -35,15 +35,17 @@ pub fn Night.set_floors(edit self, rooms: [Code], amount: Amount?, version: Int)
 pub type Difference = Money where -1_000_000_000 <= it <= 1_000_000_000
 pub type Raise = Percent where -100 < it <= 10_000
 
-// An undo has the id of an earlier edit, which is its target.
+// A change as it's sent and saved. An undo has the id of an earlier edit, which is its target.
 pub type Change = set(Amount) | add(Difference) | percent(Raise) | undo(Code)
 pub Change is Json
 
+// How any edit but an undo works out a cell's amount.
+pub type Formula = set(Amount) | add(Difference) | percent(Raise)
+
 pub data OutOfRange {}
 
-// Returns none if the change is relative and there's no amount to start from.
-pub fn Change.applied_to(self, start: Amount?) -> Money? {
-  proved require self is not :undo(_)
+// Returns none if the formula is relative and there's no amount to start from.
+pub fn Formula.applied_to(self, start: Amount?) -> Money? {
   claim match self {
     :set(amount) => result is some(new) and new == amount
     :add(difference) => if start is some(amount) {
@@ -57,14 +59,12 @@ pub fn Change.applied_to(self, start: Amount?) -> Money? {
     } else {
       result is none
     }
-    :undo(_) => false
   }
 
   match self {
     :set(amount) => amount
     :add(difference) => (try start) + difference
     :percent(raise) => money.plus_percent(try start, raise)
-    :undo(_) => panic("an undo's amounts come from its target")
   }
 }
 
@@ -92,28 +92,34 @@ pub fn Night.writes_since(self, earlier: Night) -> Map<Text, Write> {
   writes
 }
 
+// Where an edit's amounts come from. An undo has what its target wrote on the night, by room.
+pub type Aim = paint(Formula) | undo(Map<Text, Write>)
+
 // What an edit asks of one night. `seen` is that night in the grid that the edit was made against.
-// For an undo, `undone` has what its target wrote there, by room.
-pub data Intent { change: Change, seen: Night, undone: Map<Text, Write> = Map() }
+pub data Intent { aim: Aim, seen: Night }
 
 // What an edit does in one cell. The amount is the one that its author meant the cell to have. A
 // cell is `uncovered` by an undo whose target didn't write it.
 pub type Outcome = applied(Amount?) | held(Amount?) | unpriced | uncovered
 
-fn Intent.decide(self, room: Str, current: Cell?) -> Outcome {
-  seen = @seen.cells.get(room)
-  if @change is :undo(_) {
-    Write { before, after } = @undone.get(room) else return :uncovered
-    return if current == seen and current?.amount == after {
-      :applied(before)
-    } else {
-      :held(before)
+// What the edit does in a cell that's still as its author saw it.
+fn Aim.outcome_in(self, room: Str, seen: Cell?) -> Outcome {
+  match self {
+    :paint(formula) => {
+      meant = formula.applied_to(seen?.amount) else return :unpriced
+      :applied(Amount.of(meant) else fail OutOfRange {})
+    }
+    :undo(writes) => {
+      Write { before, after } = writes.get(room) else return :uncovered
+      if seen?.amount == after { :applied(before) } else { :held(before) }
     }
   }
+}
 
-  meant = @change.applied_to(seen?.amount) else return :unpriced
-  amount = Amount.of(meant) else fail OutOfRange {}
-  if current == seen { :applied(amount) } else { :held(amount) }
+fn Intent.decide(self, room: Str, current: Cell?) -> Outcome {
+  seen = @seen.cells.get(room)
+  outcome = @aim.outcome_in(room, seen)
+  if outcome is :applied(amount) and current != seen { :held(amount) } else { outcome }
 }
 
 // Makes a change in those of `rooms` that nobody has touched since its author saw this night.
@@ -136,10 +142,10 @@ pub fn Night.merge(edit self, intent: Intent, rooms: [Code], version: Int) -> Li
   }
 
   // An undo takes away no amount but its target's, and puts back just what that replaced.
-  claim if intent.change is :undo(_) {
+  claim if intent.aim is :undo(writes) {
     every room: Text {
       if @cells.get(room) != (old @cells).get(room) {
-        intent.undone.get(room) is some(write)
+        writes.get(room) is some(write)
           and (old @cells).get(room)?.amount == write.after
           and @cells.get(room)?.amount == write.before
       }
@@ -149,8 +155,8 @@ pub fn Night.merge(edit self, intent: Intent, rooms: [Code], version: Int) -> Li
   // It's refused only for an amount that's out of range, and then changes nothing.
   claim if fails { identical(self, old self) }
   claim if fails {
-    intent.change is not :undo(_) and any room in rooms {
-      intent.change.applied_to(intent.seen.cells.get(room)?.amount) is some(meant)
+    intent.aim is :paint(formula) and any room in rooms {
+      formula.applied_to(intent.seen.cells.get(room)?.amount) is some(meant)
         and not (0.01 <= meant <= 1_000_000_000)
     }
   }
@@ -182,14 +188,14 @@ spec fn is_right(outcome: Outcome, intent: Intent, room: Str, current: Cell?) ->
     :applied(amount) => is_meant(amount, intent, room) and not collides(intent, room, current)
     :held(amount) => is_meant(amount, intent, room) and collides(intent, room, current)
     :unpriced =>
-      intent.change is :add(_) | :percent(_) and intent.seen.cells.get(room)?.amount is none
-    :uncovered => intent.change is :undo(_) and not intent.undone.has(room)
+      intent.aim is :paint(:add(_) | :percent(_)) and intent.seen.cells.get(room)?.amount is none
+    :uncovered => intent.aim is :undo(writes) and not writes.has(room)
   }
 }
 
 spec fn collides(intent: Intent, room: Str, current: Cell?) -> Bool {
   current != intent.seen.cells.get(room)
-    or (intent.change is :undo(_) and intent.undone.get(room)?.after != current?.amount)
+    or (intent.aim is :undo(writes) and writes.get(room)?.after != current?.amount)
 }
 
 spec fn is_carried_out(outcome: Outcome, before: Cell?, after: Cell?, version: Int) -> Bool {
@@ -261,21 +267,22 @@ pub fn Night.held_cell(self, room: Str) -> Cell {
 pub fn Intent.proposal(self, room: Str) -> Amount? {
   claim is_meant(result, self, room)
 
-  if @change is :undo(_) {
-    write = @undone.get(room) else panic("an undo only holds cells that its target wrote")
-    return write.before
+  outcome = @aim.outcome_in(room, @seen.cells.get(room)) catch _ {
+    panic("an edit that's out of range is never saved")
   }
 
-  start = @seen.cells.get(room)?.amount
-  meant = @change.applied_to(start) else panic("an unpriced cell is never held")
-  Amount.of(meant) else panic("an edit that's out of range is never saved")
+  match outcome {
+    :applied(amount) | :held(amount) => amount
+    :unpriced | :uncovered => panic("a cell is only held if an amount was meant for it")
+  }
 }
 
 spec fn is_meant(amount: Amount?, intent: Intent, room: Str) -> Bool {
-  if intent.change is :undo(_) {
-    return intent.undone.get(room) is some(write) and amount == write.before
+  match intent.aim {
+    :paint(formula) => {
+      meant = formula.applied_to(intent.seen.cells.get(room)?.amount) else return false
+      amount is some(given) and given == meant
+    }
+    :undo(writes) => writes.get(room) is some(write) and amount == write.before
   }
-
-  meant = intent.change.applied_to(intent.seen.cells.get(room)?.amount) else return false
-  amount is some(given) and given == meant
 }

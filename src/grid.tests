@@ -1,4 +1,4 @@
-fn against(seen: Night, change: Change) -> Intent { Intent { change, seen } }
+fn against(seen: Night, formula: Formula) -> Intent { Intent { aim: :paint(formula), seen } }
 
 fn painted() -> Night {
   var night = Night {}
@@ -23,8 +23,8 @@ test "setting a cell to the amount that it had still touches it" {
 
 test "a change that goes out of range is refused" {
   var night = painted()
-  change: Change = each(:add(-100), :add(999_999_900.01))
-  expect night.merge(against(painted(), change), ["double"], 2) fails OutOfRange {}
+  formula: Formula = each(:add(-100), :add(999_999_900.01))
+  expect night.merge(against(painted(), formula), ["double"], 2) fails OutOfRange {}
   expect night == painted()
 }
 

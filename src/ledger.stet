@@ -5,7 +5,7 @@
 //
 // The tables are private, and each key is built from a Pass, so a route can only reach a hotel to
 // which its caller was admitted.
-part ledger_records, ledger_rates, ledger_edits, ledger_undos, ledger_rules
+part ledger_records, ledger_rates, ledger_edits, ledger_intents, ledger_rules
 
 import codec
 import error
@@ -14,7 +14,7 @@ import time { Date }
 import server/store { OnDisk, Table }
 import ./access { Pass, Role }
 import ./catalog { Catalog, Code }
-import ./grid { Change, Intent, Night, Write }
+import ./grid { Aim, Change, Formula, Intent, Night, Write }
 import ./selection { Selection, Spot }
 
 // By hotel and edit, these find the settlements that accepted its held cells, and its undos.

@@ -1,5 +1,5 @@
-// What each edit leaves behind: its receipt, which is kept for good, and its collision, which is
-// kept until it's settled.
+// What each edit leaves behind: its receipt and its undos, which are kept for good, and its
+// collision, which is kept until it's settled.
 part of ledger
 
 pub fn Ledger.receipt(self, pass: Pass, id: Code) -> Receipt? { @receipts.get((pass.hotel, id)) }
@@ -16,6 +16,16 @@ pub fn Ledger.instruction(self, pass: Pass, receipt: Receipt) -> Instruction {
 
 pub fn Ledger.save_receipt(edit self, pass: Pass, id: Code, take receipt: Receipt) {
   @receipts.insert((pass.hotel, id), receipt)
+}
+
+pub data Undo { id: Code, version: Int }
+
+// The latest undo of an edit, whatever came of it.
+pub fn Ledger.latest_undo(self, pass: Pass, target: Code) -> Undo? {
+  undos = @events.all_with_key(it => it.undos, (pass.hotel, target))
+  ((_, version), event) = try undos.reversed().limit(1).to_list().first()
+  :paint(id, _) = event.cause else panic("an undo is an edit")
+  Undo { id, version }
 }
 
 pub fn Ledger.collision(self, pass: Pass, id: Code) -> Collision? {

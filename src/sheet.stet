@@ -132,7 +132,6 @@ pub fn changes(before: Map<Rate, Money>, after: Map<Rate, Money>) -> Map<Rate, M
 pub fn undo_restores_prices(
   defined: Catalog,
   start: Night,
-  id: Code,
   intent: Intent,
   rooms: [Code],
   version: Int,
@@ -142,7 +141,7 @@ pub fn undo_restores_prices(
 
   var night = copy start
   _ = night.merge(intent, rooms, version) catch _ { return proof_only(true) }
-  undo = Intent { change: :undo(id), seen: night, undone: night.writes_since(start) }
+  undo = Intent { aim: :undo(night.writes_since(start)), seen: night }
   _ = night.merge(undo, rooms, version + 1) catch _ { return proof_only(false) }
   (before, after) = (quote(defined, start, rate), quote(defined, night, rate))
   proof_only(before == after)

@@ -10,7 +10,7 @@ test "a derived room follows its base's painted amount, and has its own floor if
   defined.put_plan("half", Plan { discount_percent: 50 })
   expect prices(defined, night).is_empty()
 
-  _ = night.merge(Intent { change: :set(100), seen: Night {} }, ["double"], 1)
+  _ = night.merge(Intent { aim: :paint(:set(100)), seen: Night {} }, ["double"], 1)
   night.set_floors(["double"], 120, 2)
   expect prices(defined, night).values() == [120, 70]
   night.set_floors(["suite"], 75, 3)
