@@ -35,32 +35,42 @@ fn Ledger.versions_written_by(self, pass: Pass, id: Code) -> List<Int> {
   [receipt.version] + accepts.map(key => key.1)
 }
 
-// What one edit wrote on a night, in these `versions`. It writes no cell twice, so each unbroken
-// run of its rows is compared as a whole. An edit that was accepted room by room then costs little
-// more.
+// What one edit wrote on a night, given the versions in which it wrote anywhere.
+//
+// A row has the whole night, so what it wrote is how it differs from the row before. An edit writes
+// no cell twice, so a run of its rows with no other between them is compared as a whole. An edit
+// that was accepted room by room then costs little more.
 fn Ledger.writes_in(self, hotel: Str, date: Date, versions: [Int]) -> Map<Text, Write> {
-  var writes = Map<Text, Write>(), left = versions
-  while left.last() is some(last) {
-    // Walk back from `last` to a row that another change saved, or else to the empty version 0.
-    var has_run = false, before_run = 0
-    for row in @nights.all().under((hotel, date)).through((hotel, date, last)).reversed() {
-      version = row.key().2
-      left = left[..left.partition_point(own => own <= version)]
-      if left.last() != some(version) {
-        before_run = version
-        break
-      }
-
-      has_run = true
+  var writes = Map<Text, Write>(), unsearched = versions
+  while unsearched.last() is some(newest) {
+    run = @run_ending_at(hotel, date, newest, unsearched)
+    if run.rows > 0 {
+      (before, after) = (@night_of(hotel, date, run.follows), @night_of(hotel, date, newest))
+      for room, write in after.writes_since(before) { writes[room] = write }
     }
 
-    if has_run {
-      run = @night_of(hotel, date, last).writes_since(@night_of(hotel, date, before_run))
-      for room, write in run { writes[room] = write }
-    }
-
-    if before_run == 0 { break }
+    unsearched = up_to(unsearched, run.follows)
   }
 
   writes
+}
+
+// Some consecutive rows of a night. `follows` is the version of the row before them, or else 0.
+data Run { rows: Int, follows: Int }
+
+// Walks back through a night's rows from version `newest`, for as long as they're of `versions`.
+fn Ledger.run_ending_at(self, hotel: Str, date: Date, newest: Int, versions: [Int]) -> Run {
+  var rows = 0
+  for row in @nights.all().under((hotel, date)).through((hotel, date, newest)).reversed() {
+    version = row.key().2
+    if up_to(versions, version).last() != some(version) { return Run { rows, follows: version } }
+    rows += 1
+  }
+
+  Run { rows, follows: 0 }
+}
+
+// Those that aren't after `newest`. The versions have to be in order.
+fn up_to(versions: [Int], newest: Int) -> [Int] {
+  versions[..versions.partition_point(version => version <= newest)]
 }
