@@ -17,7 +17,7 @@ import ./state { database }
 pub fn add_routes(edit router: http.Router<Text>) {
   router.read("GET /hotels/:hotel/collisions", list)
   router.read("GET /hotels/:hotel/collisions/:id", show)
-  router.with(edits.time_to_undo, group => {
+  router.with(edits.edit_and_settlement_limits, group => {
     group.write("POST /hotels/:hotel/collisions/:id/settle", post_settlement)
   })
 }

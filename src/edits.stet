@@ -13,13 +13,17 @@ import ./marks { AsOf }
 import ./selection { Selection, Spot }
 import ./state { database }
 
-// An undo reads what each of its target's settlements replaced. In the largest hotel, 50 of those
-// with other edits between them take 5 s, and a change would otherwise be stopped after 1 s.
-pub const time_to_undo = http.Options { cpu: 10s }
+// Every edit and settlement gets 10 s in place of the usual 1 s, since it may be of an undo. That
+// reads what each of its target's settlements replaced. In the largest hotel, 50 of those with
+// other edits between them take 5 s.
+pub const edit_and_settlement_limits = http.Options { cpu: 10s }
 
 pub fn add_routes(edit router: http.Router<Text>) {
   router.read("GET /hotels/:hotel/grid", show_grid)
-  router.with(time_to_undo, group => group.write("PUT /hotels/:hotel/edits/:id", put_edit))
+  router.with(
+    edit_and_settlement_limits,
+    group => group.write("PUT /hotels/:hotel/edits/:id", put_edit),
+  )
 }
 
 data Wanted is http.Query { from: Date, through: Date, version: Version? = none }
@@ -40,26 +44,53 @@ fn show_grid(caller: SignedIn<Text>, request: Request, hotel: Str, wanted: Wante
   })
 }
 
-// An instruction as it's sent. Only an undo may leave out `cells`. The `mark` is that of
-// `base_version`. It isn't saved, so a retry may have any.
-data NewEdit is Json {
+// An edit's body. The `mark` is that of `base_version`. It isn't saved, so a retry may have any.
+data EditBody is Json {
   base_version: Version,
   mark: Text? = none,
   cells: Selection? = none,
   change: Change,
 }
 
-// Returns none for an undo whose target didn't exist at `base_version`.
-fn NewEdit.instruction(self, book: Ledger, pass: Pass) -> Instruction? {
-  cells = if @change is :undo(id) {
-    target = try book.receipt(pass, id)
-    if target.version > @base_version { return none }
-    @cells else book.instruction(pass, target).cells
-  } else {
-    @cells else panic("any other edit without cells is refused")
+// The same, once it's known to have the `cells` that it needs. Only an undo may leave them out.
+data NewEdit { base_version: Version, mark: Text?, work: Work }
+type Work = paint(Change, Selection) | undo(Code, Selection?)
+
+fn NewEdit.of(body: EditBody) -> NewEdit {
+  work: Work = match body.change {
+    :undo(target) => :undo(target, body.cells)
+    else => :paint(body.change, error.check_field("cells", body.cells, "is needed"))
   }
 
-  Instruction { base_version: @base_version, cells, change: @change }
+  NewEdit { base_version: body.base_version, mark: body.mark, work }
+}
+
+// What's saved of the edit. An undo without cells gets those of its target.
+fn NewEdit.instruction(self, book: Ledger, pass: Pass) -> Instruction {
+  match @work {
+    :paint(change, cells) => Instruction { base_version: @base_version, cells, change }
+    :undo(target, named) => {
+      receipt = receipt_of_target(book, pass, target, @base_version)
+      cells = named else book.instruction(pass, receipt).cells
+      Instruction { base_version: @base_version, cells, change: :undo(target) }
+    }
+  }
+}
+
+fn receipt_of_target(book: Ledger, pass: Pass, target: Code, base_version: Version) -> Receipt {
+  if book.receipt(pass, target) is some(receipt) and receipt.version <= base_version {
+    return receipt
+  }
+
+  fail error.new(422, "The hotel had no such edit at base_version.", code: "unknown_edit")
+}
+
+// Whether this is the edit that has `receipt`, sent again by its author.
+fn NewEdit.is_retry_of(self, book: Ledger, pass: Pass, receipt: Receipt) -> Bool {
+  // An undo of an unknown edit is never saved, so it can't be a retry.
+  sent = @instruction(book, pass) catch _ { return false }
+  book.event(pass, receipt.version).author == pass.member
+    and sent == book.instruction(pass, receipt)
 }
 
 // The client names the edit, and its receipt is kept for good. That takes the place of an
@@ -69,9 +100,9 @@ fn put_edit(
   request: Request,
   hotel: Str,
   id: Code,
-  new: NewEdit,
+  body: EditBody,
 ) -> Response {
-  if new.change is not :undo(_) { _ = error.check_field("cells", new.cells, "is needed") }
+  new = NewEdit.of(body)
   database.write(request, rules.caller(caller).ignore_idempotency_key(), (state, tx) => {
     pass = access.admit_writer(state, tx, hotel, :paint)
     paint_once(edit state.ledger, pass, tx.now, id, new)
@@ -88,10 +119,8 @@ fn paint_once(edit book: Ledger, pass: Pass, now: Moment, id: Code, new: NewEdit
     marks.check_base(version: new.base_version, mark: new.mark) returned _
   }
 
-  sent = new.instruction(book, pass)
   if book.receipt(pass, id) is some(receipt) {
-    author = book.event(pass, receipt.version).author
-    if author != pass.member or sent != some(book.instruction(pass, receipt)) {
+    if not new.is_retry_of(book, pass, receipt) {
       fail error.conflict("A different edit has that id.", code: "id_reused")
     }
 
@@ -99,9 +128,7 @@ fn paint_once(edit book: Ledger, pass: Pass, now: Moment, id: Code, new: NewEdit
   }
 
   marks.check_base(book, pass, new.base_version, new.mark)
-  instruction = sent
-    else fail error.new(422, "The hotel had no such edit at base_version.", code: "unknown_edit")
-
+  instruction = new.instruction(book, pass)
   http.json_of(201, paint(edit book, pass, now, id, instruction))
 }
 
@@ -117,7 +144,6 @@ fn paint(
   version = book.advance(pass, now, :paint(id, instruction))
   defined = book.catalog(pass, version)
   for room in cells.rooms { defined.check_painted(room) }
-  if instruction.change is not :undo(_) { cells.check_some_night() }
 
   var applied = List<Spot>(), held = List<Spot>(), unpriced = List<Spot>()
   spec start = book
@@ -143,7 +169,10 @@ fn paint(
     if outcomes.any(outcome => outcome is :applied(_)) { book.save_night(pass, date, night) }
   }
 
-  if instruction.change is :undo(_) and applied.is_empty() and held.is_empty() {
+  // Refuse an edit that covers no cell. An undo covers only those that its target wrote.
+  if instruction.change is not :undo(_) {
+    cells.check_some_night()
+  } else if applied.is_empty() and held.is_empty() {
     fail error.conflict("That edit wrote none of those cells.", code: "nothing_to_undo")
   }
 
