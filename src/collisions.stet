@@ -142,6 +142,9 @@ fn settle(
   }
 
   prepared = book.prepare(pass, collision.instruction)
+
+  // A stale cell is found by going through the nights. A failure discards the whole change, so that
+  // takes no version either.
   version = book.advance(pass, now, :settlement(id, settlement))
   spec start = book
   for date, rooms in rooms_by_night(chosen) {

@@ -140,11 +140,13 @@ fn paint(
   instruction: Instruction,
 ) -> Receipt {
   cells = instruction.cells
-  prepared = book.prepare(pass, instruction)
-  version = book.advance(pass, now, :paint(id, instruction))
-  defined = book.catalog(pass, version)
+  defined = book.catalog(pass, book.version(pass))
   for room in cells.rooms { defined.check_painted(room) }
+  prepared = book.prepare(pass, instruction)
 
+  // The other refusals are found by going through the nights. A failure discards the whole change,
+  // so they take no version either.
+  version = book.advance(pass, now, :paint(id, instruction))
   var applied = List<Spot>(), held = List<Spot>(), unpriced = List<Spot>()
   spec start = book
   for date in cells.nights() {

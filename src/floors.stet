@@ -32,11 +32,11 @@ fn set_floors(
   cells: Selection,
   amount: Amount?,
 ) -> Saved {
-  version = book.advance(pass, now, :floors(cells))
-  defined = book.catalog(pass, version)
+  defined = book.catalog(pass, book.version(pass))
   for room in cells.rooms { defined.check_known(room) }
   cells.check_some_night()
 
+  version = book.advance(pass, now, :floors(cells))
   spec start = book
   for date in cells.nights() {
     invariant book.only_saved_nights_since(start, pass)

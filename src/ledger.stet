@@ -62,6 +62,9 @@ pub fn Ledger.version_or_latest(self, pass: Pass, wanted: Version?) -> Version {
 }
 
 // Starts the hotel's next version. The rows that this change saves go under it.
+//
+// Validate first where you can. But the store saves nothing of a change that fails, so even a
+// refusal that comes after this takes no version.
 pub fn Ledger.advance(edit self, pass: Pass, at: Moment, take cause: Cause) -> Version {
   version = @version(pass) + 1
   @versions.put(pass.hotel, version)

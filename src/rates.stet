@@ -80,9 +80,9 @@ fn revise(
 ) -> Response {
   database.write(request, caller, (state, tx) => {
     pass = access.admit_writer(state, tx, hotel, :define_rates)
-    version = state.ledger.advance(pass, tx.now, :catalog)
-    var draft = state.ledger.catalog(pass, version)
+    var draft = state.ledger.catalog(pass, state.ledger.version(pass))
     change(edit draft)
+    version = state.ledger.advance(pass, tx.now, :catalog)
     state.ledger.save_catalog(pass, draft)
     http.json_of(200, RatesView.of(version, draft))
   })
