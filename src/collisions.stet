@@ -161,7 +161,7 @@ fn settle(
 
   whole = collision.instruction.cells
   held = whole.ranges_of(rest)
-  book.save_collision(pass, Collision { ..collision, held })
+  book.update_collision(pass, Collision { ..collision, held })
   Settled { version, settled: whole.ranges_of(chosen), held }
 }
 

@@ -186,6 +186,9 @@ fn paint(
   }
 
   book.save_receipt(pass, id, receipt)
-  book.open_collision(pass, Collision { id, version, instruction, held: receipt.held })
+  if not receipt.held.is_empty() {
+    book.open_collision(pass, Collision { id, version, instruction, held: receipt.held })
+  }
+
   receipt
 }

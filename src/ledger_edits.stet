@@ -49,12 +49,14 @@ pub fn Ledger.collision_page(self, pass: Pass, cursor: Str) -> store.Page<Collis
   @collisions.all().under(pass.hotel).page(cursor, 20, (_, collision) => collision)
 }
 
+// This only ever adds a row, unlike `update_collision`. That's how the proofs of `State.rules` know
+// that an edit, which any manager may make, leaves every other collision alone.
 pub fn Ledger.open_collision(edit self, pass: Pass, take collision: Collision) {
-  key: (Text, Int) = (pass.hotel, collision.version)
-  if not collision.held.is_empty() { @collisions.insert(key, collision) }
+  @collisions.insert((pass.hotel, collision.version), collision)
 }
 
-pub fn Ledger.save_collision(edit self, pass: Pass, take collision: Collision) {
+// Saves what a settlement has left held, and removes the collision if that's nothing.
+pub fn Ledger.update_collision(edit self, pass: Pass, take collision: Collision) {
   key: (Text, Int) = (pass.hotel, collision.version)
   if collision.held.is_empty() { @collisions.remove(key) } else { @collisions.put(key, collision) }
 }
