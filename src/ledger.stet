@@ -12,10 +12,11 @@ import error
 import json { Json }
 import time { Date }
 import server/store { OnDisk, Table }
-import ./access { Pass, Role }
+import ./access { Pass }
 import ./catalog { Catalog, Code }
 import ./grid { Aim, Change, Formula, Intent, Night, Write }
 import ./selection { Selection, Spot }
+import ./state { Author }
 
 // By hotel and edit, these find the settlements that accepted its held cells, and its undos.
 pub data EventIndexes { accepts: store.Index<(Text, Text)>, undos: store.Index<(Text, Text)> }

@@ -1,6 +1,7 @@
 // These tests break the ledger's rules on purpose. The routes never do, so nothing else would
 // notice if a rule were weakened.
 import server/saved_state
+import ./access { Role }
 import ./grid { Cell, Floor }
 import ./money { Amount }
 import ./state { State }

@@ -1,5 +1,5 @@
 // What `State.rules` asks about a change to the ledger. In each function, `self` is the ledger
-// after the change, and `role_at` gives the role at a hotel of whoever made it.
+// after the change.
 part of ledger
 
 pub inline fn Ledger.keeps_history(self, before: Ledger) -> Bool {
@@ -64,36 +64,39 @@ pub inline fn Ledger.covers_some_night(self, before: Ledger) -> Bool {
   })
 }
 
-// Each night or catalog that's saved takes a new version, so this covers those too.
-pub inline fn Ledger.is_by_manager(self, before: Ledger, role_at: fn(Str) -> Role?) -> Bool {
+// Any new version needs a manager, of either kind. Each night or catalog that's saved takes one, so
+// this covers those too.
+pub inline fn Ledger.may_take_versions(self, before: Ledger, author: Author) -> Bool {
   @versions.all_changes(
     before.versions,
-    (hotel, _, _) => role_at(hotel) is some(:regional_manager | :revenue_manager),
+    (hotel, _, _) => author.role_at(hotel) is some(:regional_manager | :revenue_manager),
   )
 }
 
-pub inline fn Ledger.may_define(self, before: Ledger, role_at: fn(Str) -> Role?) -> Bool {
+pub inline fn Ledger.may_define(self, before: Ledger, author: Author) -> Bool {
   @catalogs.all_changes(
     before.catalogs,
-    ((hotel, _), _, _) => role_at(hotel) is some(:regional_manager),
+    ((hotel, _), _, _) => author.role_at(hotel) is some(:regional_manager),
   )
 }
 
-pub inline fn Ledger.may_settle(self, before: Ledger, role_at: fn(Str) -> Role?) -> Bool {
+pub inline fn Ledger.may_settle(self, before: Ledger, author: Author) -> Bool {
   @collisions.all_changes(before.collisions, ((hotel, _), earlier, _) => {
-    earlier is none or role_at(hotel) is some(:regional_manager)
+    earlier is none or author.role_at(hotel) is some(:regional_manager)
   })
 }
 
-pub inline fn Ledger.may_record(self, before: Ledger, role_at: fn(Str) -> Role?) -> Bool {
+// A version that isn't an edit or an undo needs a regional manager. This goes by its event, while
+// `may_define`, `may_settle` and `may_set_floors` go by the rows that changed.
+pub inline fn Ledger.may_do_more_than_paint(self, before: Ledger, author: Author) -> Bool {
   @events.all_changes(before.events, ((hotel, _), _, event) => {
-    event?.cause is some(:paint(_, _)) or role_at(hotel) is some(:regional_manager)
+    event?.cause is some(:paint(_, _)) or author.role_at(hotel) is some(:regional_manager)
   })
 }
 
-pub fn Ledger.may_set_floors(self, before: Ledger, role_at: fn(Str) -> Role?) -> Bool {
+pub fn Ledger.may_set_floors(self, before: Ledger, author: Author) -> Bool {
   @nights.all_changes(before.nights, ((hotel, date, version), _, saved) => {
-    role_at(hotel) is some(:regional_manager)
+    author.role_at(hotel) is some(:regional_manager)
       or (saved is some(night) and night.floors == before.night_of(hotel, date, version).floors)
   })
 }
